@@ -1,0 +1,56 @@
+// The stock of anecdotes that lives are made from. They're written in tales/, like this:
+//
+//     = MABEL|ENID
+//     gist: the quarrel and the cardigan
+//
+//     My sister {self} wanted the {thing} for {ten|twelve} years, and she had
+//
+//     the arms for it.
+//
+// Each paragraph is a passage, which is as much as he says in one turn. All but the last break off
+// in the middle of a sentence. A life picks one of each set of choices that `|` separates, and
+// fills {person}, {place} and {thing} with the subjects of its other anecdotes.
+
+pub table Kind | article: Str {
+  person       | ""
+  place        | "the "
+  thing        | "the "
+}
+
+pub data Anecdote {
+  kind: Kind,
+  words: Text,  // the choices for its subject
+  gist: Text,   // how he sums it up once he has told it
+  passages: List<Text>,
+}
+
+const people_file: [u8] = embed "tales/people.txt"
+
+pub const people: List<Anecdote> = parse(people_file, :person)
+
+fn parse(file: [u8], kind: Kind) -> List<Anecdote> {
+  text = file.utf8() else panic("the tales are written in UTF-8")
+  var anecdotes = List<Anecdote>()
+  for paragraph in text.trim().split_text("\n\n") {
+    if paragraph.starts_with("= ") {
+      anecdotes.push(Anecdote {
+        kind,
+        words: field(paragraph, "= "),
+        gist: field(paragraph, "gist: "),
+        passages: [],
+      })
+    } else {
+      anecdotes[anecdotes.size - 1].passages.push(paragraph.replace("\n", " "))
+    }
+  }
+
+  anecdotes
+}
+
+fn field(heading: Str, label: Str) -> Text {
+  for line in heading.lines() {
+    if line.strip_prefix(label) is some(value) { return value }
+  }
+
+  panic("an anecdote's heading lacks a line")
+}
