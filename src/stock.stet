@@ -25,8 +25,12 @@ pub data Anecdote {
 }
 
 const people_file: [u8] = embed "tales/people.txt"
+const places_file: [u8] = embed "tales/places.txt"
+const things_file: [u8] = embed "tales/things.txt"
 
 pub const people: List<Anecdote> = parse(people_file, :person)
+pub const places: List<Anecdote> = parse(places_file, :place)
+pub const things: List<Anecdote> = parse(things_file, :thing)
 
 fn parse(file: [u8], kind: Kind) -> List<Anecdote> {
   text = file.utf8() else panic("the tales are written in UTF-8")

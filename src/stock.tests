@@ -1,4 +1,4 @@
-fn all_anecdotes() -> List<Anecdote> { people }
+fn all_anecdotes() -> List<Anecdote> { people + places + things }
 
 test "a heading starts an anecdote, and each paragraph is a passage" {
   expect parse("= A|B\ngist: g\n\none\ntwo\n\nthree\n\n= C\ngist: h\n\nfour\n", :place) == [
