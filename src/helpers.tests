@@ -1,0 +1,52 @@
+import ./life { Life, Passage, Tale }
+import ./talk { Move }
+
+pub const goose = 0
+pub const mabel = 1
+pub const quarry = 2
+pub const tuba = 3
+
+// A tale of four passages. The first two each name a guest.
+fn small_tale(word: Str, own: Int, first: Int, second: Int) -> Tale {
+  low = word.lower_ascii()
+  Tale {
+    kind: if own == mabel { :person } else { :thing },
+    word,
+    gist: "the {low} gist",
+    passages: [
+      Passage { text: "This is {low} part one", names: [own, first] },
+      Passage { text: "{low} part two", names: [second] },
+      Passage { text: "{low} part three", names: [] },
+      Passage { text: "{low} part four.", names: [] },
+    ],
+  }
+}
+
+pub fn small_life() -> Life {
+  Life {
+    keeper: "Sugden",
+    dam: "Cold Withens",
+    tales: [
+      small_tale("GOOSE", goose, mabel, quarry),
+      small_tale("MABEL", mabel, quarry, goose),
+      small_tale("QUARRY", quarry, tuba, goose),
+      small_tale("TUBA", tuba, goose, mabel),
+    ],
+  }
+}
+
+// A generated move. Few of a life's words are open at once, so `open_word` picks among those.
+pub type Play = murmur | interruption | stray | any_word(u8) | open_word(u8)
+
+pub fn move_for(play: Play, state: talk.Talk) -> Move {
+  match play {
+    :murmur => :murmur
+    :interruption => :interruption
+    :stray => :stray("BANANA")
+    :any_word(n) => :subject(Int(n) % state.channels.size)
+    :open_word(n) => {
+      open = state.tales_where(tale => state.is_open(tale))
+      if open.is_empty() { :murmur } else { :subject(open[Int(n) % open.size]) }
+    }
+  }
+}

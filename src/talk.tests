@@ -1,0 +1,58 @@
+import ./helpers { Play, goose, mabel, move_for, quarry, small_life, tuba }
+
+// He starts on the goose, and has told one passage of it before these moves.
+fn after(moves: [Move]) -> Talk {
+  var talk = Talk.new(small_life())
+  _ = talk.hear(:murmur)
+  for move in moves { _ = talk.hear(move) }
+  talk
+}
+
+fn last_turn(moves: [Move]) -> Turn {
+  var talk = after(moves[..moves.size - 1])
+  talk.hear(moves[moves.size - 1])
+}
+
+test "a murmur lets him go on, and then slide to something that he named" {
+  expect last_turn([:murmur]) == Turn { from: goose, tale: goose, bridge: :carry_on, passage: 1 }
+  expect last_turn([:murmur, :murmur, :murmur, :murmur])
+    == Turn { from: goose, tale: mabel, bridge: :slide, passage: 0 }
+}
+
+test "a word steers him only once he has named it" {
+  expect last_turn([:subject(quarry)]).bridge == :carry_on
+  expect last_turn([:murmur, :subject(quarry)])
+    == Turn { from: goose, tale: quarry, bridge: :slide, passage: 0 }
+  expect last_turn([each(Move.subject(tuba), :subject(goose), :subject(-1), :stray("X"))])
+    == Turn { from: goose, tale: goose, bridge: :carry_on, passage: 1 }
+}
+
+test "a tale that was cut off resumes where it stopped, even if he hasn't named it since" {
+  expect last_turn([:murmur, :subject(quarry), :subject(tuba), :subject(quarry)])
+    == Turn { from: tuba, tale: quarry, bridge: :go_back, passage: 1 }
+}
+
+test "an interruption sends him back to the last tale cut off, or else off on a new one" {
+  expect last_turn([:subject(mabel), :subject(quarry), :interruption])
+    == Turn { from: quarry, tale: mabel, bridge: :go_back, passage: 1 }
+  expect last_turn([:interruption]) == Turn { from: goose, tale: mabel, bridge: :slide, passage: 0 }
+}
+
+test "a finished tale is only summed up, and its words work again" {
+  moves: List<Move> = [:murmur, :murmur, :murmur, :subject(mabel), :murmur, :subject(goose)]
+  expect last_turn(moves) == Turn { from: mabel, tale: goose, bridge: :recap, passage: none }
+  expect after(moves).is_open(quarry)
+}
+
+test "whatever was said before, murmuring gets every tale told, once and in order" (
+  seed: Int,
+  plays: List<Play>,
+) {
+  var talk = Talk.new(life.generate(seed))
+  var turns = List<Turn>()
+  for play in plays { turns.push(talk.hear(move_for(play, talk))) }
+  for _ in 0..300 { turns.push(talk.hear(:murmur)) }
+  for at in 0..talk.channels.size {
+    expect turns.filter(turn => turn.tale == at).filter_map(turn => turn.passage) == [0, 1, 2, 3]
+  }
+}
