@@ -1,0 +1,101 @@
+// Puts a turn into the keeper's words.
+import ./life { Tale }
+import ./talk { Move, Talk, Turn }
+
+// How many words he repeats to show where he stopped.
+const cue_words = 7
+
+// Returns the paragraphs that he says. `talk` is the state after the turn.
+pub fn speak(talk: Talk, move: Move, turn: Turn) -> List<Text> {
+  tale = talk.life.tales[turn.tale]
+  lead_in = match turn.bridge {
+    :carry_on => ""
+    :slide => slide(talk, move, turn)
+    :go_back => "{go_back(talk, move, tale)} {cue(tale, turn)}"
+    :recap => recap(talk, turn.tale)
+  }
+
+  var paragraphs = List<Text>()
+  if not lead_in.is_empty() { paragraphs.push(lead_in) }
+  if turn.passage is some(at) { paragraphs.push(passage(tale, at)) }
+  paragraphs
+}
+
+// A dash marks each end at which the passage breaks a sentence.
+fn passage(tale: Tale, at: Int) -> Text {
+  before = if at > 0 { "—" } else { "" }
+  after = if at < tale.passages.size - 1 { "—" } else { "" }
+  "{before}{tale.passages[at].text}{after}"
+}
+
+fn slide(talk: Talk, move: Move, turn: Turn) -> Text {
+  subject = talk.life.tales[turn.tale].subject()
+  if move == :subject(turn.tale) {
+    vary(talk, [
+      "{capitalized(subject)}! Now you've said it.",
+      "Oh, don't get me started on {subject}.",
+      "You noticed {subject}, did you? People do.",
+      "{capitalized(subject)}? Well, I wasn't going to, but since you press me.",
+      "Funny you should ask about {subject}.",
+    ])
+  } else if move is :interruption {
+    vary(talk, [
+      "What? Now you've put me off. Was it {subject}? It must have been.",
+      "There, it's gone. I know I'd mentioned {subject}, so we'll go from there.",
+    ])
+  } else {
+    vary(talk, [
+      "And speaking of {subject}.",
+      "Which brings me to {subject}.",
+      "I mentioned {subject} just now, and I saw you wondering.",
+      "No, don't get up, because I've not explained about {subject}.",
+      "But I say '{subject}' as if you knew.",
+    ])
+  }
+}
+
+fn go_back(talk: Talk, move: Move, tale: Tale) -> Text {
+  subject = tale.subject()
+  if move is :interruption {
+    vary(talk, [
+      "What? Yes, quite right, I've wandered. Back to {subject}.",
+      "All right, all right, there's no need to shout. Back to {subject}.",
+      "Now I've lost my thread. I'll have to go back to {subject}.",
+    ])
+  } else {
+    vary(talk, [
+      "I never finished, did I? Back to {subject}.",
+      "You'll have been worrying, so we'll go back to {subject}.",
+      "Yes, back to {subject}. I've kept the place.",
+    ])
+  }
+}
+
+// He repeats the last few words that he said of the tale.
+fn cue(tale: Tale, turn: Turn) -> Text {
+  at = turn.passage else panic("he only goes back to a tale that has more to tell")
+  words = tale.passages[at - 1].text.words().list()
+  "I'd got as far as \"...{words.last_items(cue_words).join(" ")}\""
+}
+
+fn recap(talk: Talk, at: Int) -> Text {
+  tale = talk.life.tales[at]
+  guests = talk.life.guests(at).map(guest => talk.life.tales[guest].subject())
+  regret = vary(talk, ["More's the pity.", "I did it rather well.", "I wish I'd saved it."])
+  "I've told you about {tale.subject()}: {tale.gist}. {regret} "
+    + "You'll remember it had {listed(guests)} in it."
+}
+
+// Takes the wordings in rotation, so that he doesn't use one twice running.
+pub fn vary(talk: Talk, wordings: [Text]) -> Text { wordings[talk.turns % wordings.size] }
+
+pub fn capitalized(text: Str) -> Text {
+  first = text.first_bytes(1)
+  "{first.upper_ascii()}{text[first.size..]}"
+}
+
+// Gives "a", "a and b" or "a, b and c".
+pub fn listed(items: [Text]) -> Text {
+  if items.size < 2 { return items.join("") }
+  "{items[..items.size - 1].join(", ")} and {items[items.size - 1]}"
+}
