@@ -20,6 +20,7 @@ test "only the last passage finishes its sentence" {
   for anecdote in all_anecdotes() {
     for at, passage in anecdote.passages {
       ends_sentence = [".", "?'"].any(ending => passage.ends_with(ending))
+      expect not passage.ends_with(",")  // A dash would look wrong after it.
       expect ends_sentence == (at == anecdote.passages.size - 1)
     }
   }

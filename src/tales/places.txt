@@ -65,7 +65,7 @@ ahead and tried to chock it with
 
 the {thing}, which has never been the same shape. And on it went, men taking their caps off, and
 into the river, and it lodged at the narrows. And the water began backing up behind it. And a
-passing engineer said,
+passing engineer said
 
 'That's not a bad place for one.' They faced it with concrete, naturally. But put your nose to this
 wall on a warm day. Go on. It's just coming to its best.
@@ -79,7 +79,7 @@ in the cloakroom there, and it came back
 
 ironed. And people did use it. You'd buy a return, sit in the waiting room for a fortnight and come
 home rested. {person} has been to Scotland that way twice. It all went beautifully until the
-morning when, with no warning whatever,
+morning when, with no warning whatever
 
 a train came. Nobody knows how. There aren't any rails till the far side of the {place}. It stood
 there steaming, with the driver looking at a map, and the head porter walked the length of the

@@ -20,7 +20,7 @@ gist: the answer from across the water
 
 I took up the {self} for company. I had it off {person}, who said it was a sociable instrument, and
 I'd sit out on the wall at dusk and play the one note I had. And on the ninth evening, from away
-across the water,
+across the water
 
 something answered. Same note. All that autumn we kept it up, and it was the deepest understanding
 I've ever had with anyone. I bought a tie. I set off round by the {place}, with my heart going like

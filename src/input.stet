@@ -1,0 +1,40 @@
+// Makes sense of a line that the player typed.
+import unicode
+import ./life { Life }
+import ./talk { Move }
+
+pub type Command = say(Move) | help | quit
+
+const murmurs: List<Text> = [
+  "AH", "OH", "UH", "UM", "YES", "YEAH", "AYE", "OK", "OKAY", "GO", "I", "QUITE", "REALLY", "RIGHT",
+  "WELL", "MURMUR",
+]
+
+const interruptions: List<Text> = [
+  "WAIT", "NO", "BUT", "STOP", "SORRY", "EXCUSE", "HANG", "HOLD", "AHEM", "HEY", "OI", "INTERRUPT",
+]
+
+// He only catches one word of a sentence: the first subject in it, or else its first word.
+pub fn understand(line: Str, life: Life) -> Command {
+  shouted = unicode.upper(line)
+  words = unicode
+    .split_where(shouted, c => not unicode.is_letter(c) and not c.is_digit())
+    .filter(word => not word.is_empty())
+  for word in words {
+    if life.find(word) is some(subject) { return :say(:subject(subject)) }
+  }
+
+  first = words.first() else return match line.trim() {
+    "?" => :help
+    else => :say(if line.has('!') { :interruption } else { :murmur })
+  }
+
+  if first == "HELP" { return :help }
+  if first == "QUIT" { return :quit }
+  if interruptions.has(first) { return :say(:interruption) }
+  if murmurs.has(first) or is_hum(first) { return :say(:murmur) }
+  :say(:stray(first))
+}
+
+// Such as "MM", "HMMM" or "MHM".
+fn is_hum(word: Str) -> Bool { word.bytes.all(letter => letter is 'M' | 'H') }
