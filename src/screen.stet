@@ -1,7 +1,7 @@
 // Lays out all that the player reads. Each function returns whole lines.
 import unicode
 import unicode/wrapping
-import ./talk { Move, Talk }
+import ./talk { Move, Talk, bursting_point }
 import ./visit { Exchange, Visit }
 import ./voice
 
@@ -12,9 +12,19 @@ pub const help: Text = """
     a word       Any in CAPITALS. He turns to it if it's listed under Words.
     mm           A murmur, or just Enter. He carries on.
     wait         An interruption. He goes back to the last story cut off.
+  A story that's cut off builds up pressure, faster if you do more than murmur.
+  When its gauge is full it bursts out, and then only "wait" will stop it.
   These take no time: help, quit.
 
   """
+
+const omens: List<Text> = [
+  "A button flies off his cardigan.",
+  "He has gone a deep, even red. The teacups start to rattle.",
+  "There's a low rumble, and it isn't the dam.",
+  "His cap lifts slightly, and settles again.",
+  "A thin whistle comes from somewhere behind his moustache.",
+]
 
 pub fn arrival(visit: Visit, seed: Int) -> Text {
   life = visit.talk.life
@@ -29,8 +39,9 @@ pub fn arrival(visit: Visit, seed: Int) -> Text {
 
 pub fn exchange(visit: Visit, said: Exchange) -> Text {
   var text = ""
+  if said.turn.bridge is :burst { text += paragraph("({voice.vary(visit.talk, omens)})") }
   for speech in voice.speak(visit.talk, said.move, said.turn) { text += paragraph(speech) }
-  text + words(visit.talk)
+  text + gauges(visit.talk) + words(visit.talk)
 }
 
 pub fn walking_out() -> Text {
@@ -49,7 +60,26 @@ pub fn echo(talk: Talk, move: Move) -> Text {
   "> {unicode.lower(word)}\n"
 }
 
+fn gauges(talk: Talk) -> Text {
+  talk
+    .tales_where(tale => talk.is_cut_off(tale))
+    .map(tale => {
+      level = min(talk.channels[tale].pressure, bursting_point)  // The gauge stops at full.
+      gauge = "#".repeat(level).pad_end(bursting_point, '.')
+      status("Cut off", "[{gauge}] {talk.life.tales[tale].word}")
+    })
+    .join("")
+}
+
 fn words(talk: Talk) -> Text {
+  if talk.bursting() is not none {
+    return status("Words", "too late. Something's about to give.")
+  }
+
+  if talk.is_flooding {
+    return status("Words", "no use. He's in full flood: murmur, or say wait.")
+  }
+
   open = talk.tales_where(tale => talk.is_open(tale)).map(tale => {
     word = talk.life.tales[tale].word
     if talk.is_finished(tale) { "{word} (told)" } else { word }

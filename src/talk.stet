@@ -2,6 +2,9 @@
 // says next, but not how he words it.
 import ./life { Life }
 
+// A tale that was cut off bursts out once its pressure reaches this.
+pub const bursting_point = 12
+
 pub type Move =
   | murmur
   | interruption
@@ -13,6 +16,7 @@ pub type Bridge =
   | carry_on  // It's the same tale.
   | slide     // He starts a new tale, about something that he has just named.
   | go_back   // He announces a return to a tale that was cut off.
+  | burst     // The same, but the tale forces its way out.
   | recap     // He says that he has told this one already, and sums it up.
 
 pub data Turn {
@@ -23,7 +27,9 @@ pub data Turn {
 }
 
 pub data Channel {
-  told: Size = 0,       // how many of the tale's passages he has told
+  told: Size = 0,  // how many of the tale's passages he has told
+  cuts: Size = 0,  // how often it has been cut off
+  pressure: Size = 0,
   last_turn: Size = 0,  // when he last spoke of it
 }
 
@@ -32,6 +38,7 @@ pub type Talk {
   pub readonly channels: List<Channel>,  // one for each tale
   pub readonly current: Int = 0,
   pub readonly turns: Size = 0,
+  pub readonly is_flooding: Bool = false,  // The current tale burst out, and words won't stop it.
 }
   claim @channels.size == @life.tales.size and 0 <= @current < @channels.size
 
@@ -66,35 +73,56 @@ pub fn Talk.tales_where(self, test: fn(Int) -> Bool) -> List<Int> {
   List.filled_by(@channels.size, tale => tale).filter(tale => test(tale))
 }
 
+// The tale that will burst out in the next turn, whatever the player says.
+pub fn Talk.bursting(self) -> Int? {
+  full = @tales_where(tale => @is_cut_off(tale) and @channels[tale].pressure >= bursting_point)
+  full.max_by(tale => @channels[tale].pressure)
+}
+
 // Takes the player's move, and has him speak for one turn.
 pub fn Talk.hear(edit self, move: Move) -> Turn {
   tale = @choose(move)
-  told = @channels[tale].told
-  bridge: Bridge = if @is_finished(tale) {
-    :recap
-  } else if tale == @current {
-    :carry_on
-  } else if told == 0 {
-    :slide
-  } else {
-    :go_back
-  }
+  bridge = @bridge_to(tale)
+  passage = if bridge is :recap { none } else { some(@channels[tale].told) }
+  turn = Turn { from: @current, tale, bridge, passage }
 
-  turn = Turn { from: @current, tale, bridge, passage: if bridge is :recap { none } else { told } }
   @turns += 1
   @current = tale
-  @channels[tale].last_turn = @turns
+  if @is_cut_off(turn.from) { @channels[turn.from].cuts += 1 }
   if bridge is not :recap { @channels[tale].told += 1 }
+  @channels[tale].pressure = 0
+  @channels[tale].last_turn = @turns
+  @is_flooding =
+    not @is_finished(tale) and (bridge is :burst or (bridge is :carry_on and @is_flooding))
+  for other in 0..@channels.size {
+    if @is_cut_off(other) {
+      @channels[other].pressure += rise(@channels[other].cuts, move)
+    }
+  }
+
   turn
+}
+
+// A tale fills faster each time that it's cut off, and whenever the player does more than murmur.
+fn rise(cuts: Size, move: Move) -> Int {
+  if move is :murmur { cuts } else { cuts + 1 }
 }
 
 // Returns the tale that he'll speak of next.
 fn Talk.choose(self, move: Move) -> Int {
+  if @bursting() is some(tale) { return tale }
   match move {
-    :subject(tale) if @is_open(tale) => tale
+    :subject(tale) if @is_open(tale) and not @is_flooding => tale
     :interruption => @last_cut_off() else @drift()
     else => if @is_finished(@current) { @drift() } else { @current }
   }
+}
+
+fn Talk.bridge_to(self, tale: Int) -> Bridge {
+  if @is_finished(tale) { return :recap }
+  if tale == @current { return :carry_on }
+  if @channels[tale].told == 0 { return :slide }
+  if @channels[tale].pressure >= bursting_point { :burst } else { :go_back }
 }
 
 fn Talk.last_cut_off(self) -> Int? {

@@ -56,3 +56,45 @@ test "whatever was said before, murmuring gets every tale told, once and in orde
     expect turns.filter(turn => turn.tale == at).filter_map(turn => turn.passage) == [0, 1, 2, 3]
   }
 }
+
+// The goose is cut off after one passage, and these moves follow.
+fn goose_pressure(moves: [Move]) -> Int {
+  after([Move.subject(mabel)] + moves).channels[goose].pressure
+}
+
+test "pressure rises by one for a murmur, two for a word, and more after a second cut" {
+  expect goose_pressure([]) == 2
+  expect goose_pressure([:murmur]) == 3
+  expect goose_pressure([:stray("X")]) == 4
+  expect goose_pressure([:subject(goose)]) == 0
+  expect goose_pressure([:subject(goose), :subject(mabel), :murmur]) == 5
+}
+
+// The goose's gauge is full, and he has told two passages of the quarry.
+fn to_the_brink() -> List<Move> { [Move.subject(mabel)] + List.filled(5, Move.stray("X")) }
+
+test "a full tale bursts out, whatever the player says" {
+  expect after(to_the_brink()[..5]).bursting() is none
+  expect last_turn(to_the_brink() + [each(Move.murmur, :interruption, :subject(tuba))])
+    == Turn { from: quarry, tale: goose, bridge: :burst, passage: 1 }
+}
+
+test "only an interruption stops a flood, and a flood ends with its tale" {
+  flood = to_the_brink() + [Move.murmur]
+  expect last_turn(flood + [Move.subject(quarry)]).bridge == :carry_on
+  expect last_turn(flood + [Move.interruption])
+    == Turn { from: goose, tale: quarry, bridge: :go_back, passage: 2 }
+  expect not after(flood + [Move.interruption]).is_flooding
+  expect after(flood + [Move.murmur]).is_flooding
+  expect not after(flood + [Move.murmur, :murmur]).is_flooding
+}
+
+test "no tale is left cut off for long, however the player fights" (seed: Int, plays: List<Play>) {
+  var talk = Talk.new(life.generate(seed))
+  for at in 0..80 {
+    _ = talk.hear(move_for(plays.get(at) else :open_word(u8(at)), talk))
+    for tale, channel in talk.channels {
+      if talk.is_cut_off(tale) { expect talk.turns - channel.last_turn <= 2 * bursting_point }
+    }
+  }
+}

@@ -12,6 +12,7 @@ pub fn speak(talk: Talk, move: Move, turn: Turn) -> List<Text> {
     :carry_on => ""
     :slide => slide(talk, move, turn)
     :go_back => "{go_back(talk, move, tale)} {cue(tale, turn)}"
+    :burst => "{burst(talk, tale)} {cue(tale, turn)}"
     :recap => recap(talk, turn.tale)
   }
 
@@ -69,6 +70,16 @@ fn go_back(talk: Talk, move: Move, tale: Tale) -> Text {
       "Yes, back to {subject}. I've kept the place.",
     ])
   }
+}
+
+fn burst(talk: Talk, tale: Tale) -> Text {
+  subject = tale.subject()
+  vary(talk, [
+    "No, it's no good, I can't hold it! I have to go back to {subject}!",
+    "Stand clear, it's coming over the top! Back to {subject}!",
+    "I'm sorry, no, it's been pressing on me and something's given. Back to {subject}!",
+    "Not another word! A man can only take so much! Back to {subject}!",
+  ])
 }
 
 // He repeats the last few words that he said of the tale.

@@ -43,7 +43,7 @@ test "every wording of a change of subject names the subject" (seed: Int, plays:
     match turn.bridge {
       :carry_on => {}
       :slide => expect lead_in.contains(subject)
-      :go_back => expect lead_in.contains("back to {subject}")
+      :go_back | :burst => expect lead_in.contains("back to {subject}")
       :recap => expect lead_in.starts_with("i've told you about {subject}")
     }
   }
