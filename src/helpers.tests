@@ -1,4 +1,5 @@
 import ./life { Life, Passage, Tale }
+import ./stock { Fact }
 import ./talk { Move }
 
 pub const goose = 0
@@ -49,4 +50,12 @@ pub fn move_for(play: Play, state: talk.Talk) -> Move {
       if open.is_empty() { :murmur } else { :subject(open[Int(n) % open.size]) }
     }
   }
+}
+
+// Here the quarry holds a fact, and waits for Mabel.
+pub fn life_with_fact() -> Life {
+  var small = small_life()
+  small.tales[quarry].fact = Fact { question: "How deep is the QUARRY?", answer: "very" }
+  small.tales[quarry].waits_for = [mabel]
+  small
 }

@@ -1,9 +1,13 @@
 // A keeper's life, generated from a seed: one tale about each of the people, places and things in
 // it. A tale is known by its position in the life, and so is its subject.
 import random
-import ./stock { Anecdote, Kind }
+import ./stock { Anecdote, Fact, Kind }
 
 const tales_of_each_kind = 6
+
+// For each fact that the player needs, how many tales stand in its way.
+const tales_in_the_way = [1, 2, 2]
+
 const keepers: List<Text> = ["Ollerenshaw", "Thwaite", "Arkwright", "Dimmock", "Sugden", "Pogson"]
 const dams: List<Text> = ["Upper Grimble", "Cold Withens", "Nether Sopping", "Long Dribbling"]
 
@@ -17,6 +21,8 @@ pub data Tale {
   word: Text,  // its subject, in capitals
   gist: Text,
   passages: List<Passage>,
+  fact: Fact? = none,         // what the player learns from its last passage
+  waits_for: List<Int> = [],  // He won't start it until he has finished these.
 }
 
 pub data Life { keeper: Text, dam: Text, tales: List<Tale> }
@@ -32,23 +38,38 @@ pub fn Life.guests(self, tale: Int) -> List<Int> {
 }
 
 // An anecdote on its way to being a tale. It has at most one guest of each kind.
-data Draft { anecdote: Anecdote, word: Text, guests: Map<Kind, Int> = Map() }
+data Draft { anecdote: Anecdote, word: Text, fact: Fact?, guests: Map<Kind, Int> = Map() }
+
+fn Draft.new(edit rng: random.Rng, anecdote: Anecdote) -> Draft {
+  var draft = Draft { anecdote, word: pick(edit rng, anecdote.words), fact: anecdote.fact }
+  if edit draft.fact is some(fact) { fact.answer = pick(edit rng, fact.answer) }
+  draft
+}
 
 pub fn generate(seed: Int) -> Life {
   var rng = random.new(seed)
   var drafts = List<Draft>()
   for shelf in [stock.people, stock.places, stock.things] {
-    for anecdote in rng.sample(shelf, tales_of_each_kind) {
-      drafts.push(Draft { anecdote, word: pick(edit rng, anecdote.words) })
-    }
+    for anecdote in rng.sample(shelf, tales_of_each_kind) { drafts.push(Draft(edit rng, anecdote)) }
   }
 
   rng.shuffle(edit drafts)
   join_in_ring(edit drafts)
+
+  // The facts stay out of the ring, since he can't pass through a tale that he won't start.
+  first_fact = drafts.size
+  for anecdote in rng.sample(stock.facts, tales_in_the_way.size) {
+    drafts.push(Draft(edit rng, anecdote))
+  }
+
   fill_guests(edit rng, edit drafts)
 
   var tales = List<Tale>()
   for at in 0..drafts.size { tales.push(write_tale(edit rng, drafts, at)) }
+  for at, count in tales_in_the_way {
+    tales[first_fact + at].waits_for = rng.sample(drafts[first_fact + at].guests.values(), count)
+  }
+
   Life { keeper: keepers[rng.below(keepers.size)], dam: dams[rng.below(dams.size)], tales }
 }
 
@@ -68,6 +89,9 @@ fn fill_guests(edit rng: random.Rng, edit drafts: [Draft]) {
       if drafts[at].guests.has(kind) { continue }
       var candidates = List.filled_by(drafts.size, other => other)
       candidates.retain(other => other != at and drafts[other].anecdote.kind == kind)
+
+      // A fact waits for its guests, so two facts that named each other could wait forever.
+      if drafts[at].fact is not none { candidates.retain(other => drafts[other].fact is none) }
       rng.shuffle(edit candidates)
       guest = candidates.min_by(other => drafts.count(draft => draft.guests.get(kind) == other))
         else panic("a life has several subjects of each kind")
@@ -83,7 +107,13 @@ fn write_tale(edit rng: random.Rng, drafts: [Draft], at: Int) -> Tale {
     passages.push(write_passage(edit rng, drafts, at, template))
   }
 
-  Tale { kind: draft.anecdote.kind, word: draft.word, gist: draft.anecdote.gist, passages }
+  Tale {
+    kind: draft.anecdote.kind,
+    word: draft.word,
+    gist: draft.anecdote.gist,
+    passages,
+    fact: draft.fact,
+  }
 }
 
 // Fills in each pair of braces in the template.
@@ -96,6 +126,8 @@ fn write_passage(edit rng: random.Rng, drafts: [Draft], at: Int, template: Str) 
     if subject_for(drafts[at], at, blank) is some(subject) {
       passage.text += drafts[subject].word
       passage.names.push(subject)
+    } else if blank == "answer" and drafts[at].fact is some(fact) {
+      passage.text += fact.answer
     } else {
       passage.text += pick(edit rng, blank)
     }

@@ -33,16 +33,32 @@ test "a tale opens with its own subject, and names another of each kind" (seed: 
   }
 }
 
-test "every subject can be reached from every tale" (seed: Int) {
+test "every subject can be reached from every tale, without passing through a fact" (seed: Int) {
   life = generate(seed)
   for start in 0..life.tales.size {
     var reached: List<Int> = [start]
     var done = 0
     while done < reached.size {
-      for guest in life.guests(reached[done]) { reached.push_unique(guest) }
+      if done == 0 or life.tales[reached[done]].fact is none {
+        for guest in life.guests(reached[done]) { reached.push_unique(guest) }
+      }
+
       done += 1
     }
 
     expect reached.size == life.tales.size
+  }
+}
+
+test "there are three facts, and each waits for ordinary tales that it names" (seed: Int) {
+  life = generate(seed)
+  expect life.tales.count(tale => tale.fact is not none) == 3 and life.tales[0].fact is none
+  for at, tale in life.tales {
+    expect tale.waits_for.is_empty() == (tale.fact is none)
+    for other in tale.waits_for {
+      expect life.guests(at).has(other) and life.tales[other].fact is none
+    }
+
+    if tale.fact is some(fact) { expect tale.passages[3].text.starts_with("{fact.answer}.") }
   }
 }

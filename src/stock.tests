@@ -1,4 +1,4 @@
-fn all_anecdotes() -> List<Anecdote> { people + places + things }
+fn all_anecdotes() -> List<Anecdote> { people + places + things + facts }
 
 test "a heading starts an anecdote, and each paragraph is a passage" {
   expect parse("= A|B\ngist: g\n\none\ntwo\n\nthree\n\n= C\ngist: h\n\nfour\n", :place) == [
@@ -33,6 +33,16 @@ test "a subject's word belongs to it alone, and isn't used in passing" {
         expect other.words.split('|').has(word) == (other == anecdote)
         expect not other.passages.any(passage => passage.upper_ascii().contains(" {word}"))
       }
+    }
+  }
+}
+
+test "only the facts have an answer, and it comes in their last passage" {
+  for anecdote in all_anecdotes() {
+    is_fact = facts.has(anecdote)
+    expect (anecdote.fact is not none) == is_fact
+    for at, passage in anecdote.passages {
+      expect passage.contains(`{answer}`) == (is_fact and at == anecdote.passages.size - 1)
     }
   }
 }

@@ -64,9 +64,19 @@ pub fn Talk.has_named(self, subject: Int) -> Bool {
   told.any(passage => passage.names.has(subject))
 }
 
+// The first of the tales that he has to finish before he'll start this one.
+pub fn Talk.in_the_way(self, tale: Int) -> Int? {
+  for other in @life.tales[tale].waits_for {
+    if not @is_finished(other) { return other }
+  }
+
+  none
+}
+
 // Whether he could change to this tale now.
 pub fn Talk.is_open(self, tale: Int) -> Bool {
-  0 <= tale < @channels.size and tale != @current and (@has_named(tale) or @is_cut_off(tale))
+  if not 0 <= tale < @channels.size or tale == @current { return false }
+  @is_cut_off(tale) or (@has_named(tale) and @in_the_way(tale) is none)
 }
 
 pub fn Talk.tales_where(self, test: fn(Int) -> Bool) -> List<Int> {
@@ -136,7 +146,10 @@ fn Talk.drift(self) -> Int {
   open.min_by(tale => (@reluctance(tale), @channels[tale].last_turn)) else @current
 }
 
-// He likes a new tale best, and then one that was cut off.
+// He likes a new tale best, and then one that was cut off. He only comes to the point when the
+// alternative is to repeat himself.
 fn Talk.reluctance(self, tale: Int) -> Int {
-  if @is_finished(tale) { 2 } else if @is_cut_off(tale) { 1 } else { 0 }
+  if @is_finished(tale) { return 3 }
+  if @is_cut_off(tale) { return 1 }
+  if @life.tales[tale].fact is none { 0 } else { 2 }
 }

@@ -1,4 +1,4 @@
-import ./helpers { Play, goose, mabel, move_for, quarry, small_life, tuba }
+import ./helpers { Play, goose, life_with_fact, mabel, move_for, quarry, small_life, tuba }
 
 // He starts on the goose, and has told one passage of it before these moves.
 fn after(moves: [Move]) -> Talk {
@@ -97,4 +97,20 @@ test "no tale is left cut off for long, however the player fights" (seed: Int, p
       if talk.is_cut_off(tale) { expect talk.turns - channel.last_turn <= 2 * bursting_point }
     }
   }
+}
+
+test "he won't start a fact's tale until the one in its way is finished" {
+  var talk = Talk.new(life_with_fact())
+  _ = talk.hear(:murmur)
+  _ = talk.hear(:subject(mabel))
+  for _ in 0..3 {
+    expect talk.has_named(quarry) and talk.in_the_way(quarry) == mabel
+    expect talk.hear(:subject(quarry)).tale == mabel
+  }
+
+  // Left to himself, he'd still rather not.
+  var left_alone = copy talk
+  expect left_alone.hear(:murmur).tale == goose
+  expect talk.hear(:subject(quarry))
+    == Turn { from: mabel, tale: quarry, bridge: :slide, passage: 0 }
 }
