@@ -10,6 +10,7 @@ const width = 76
 pub const help: Text = """
   Each time he draws breath, you can slip in one of these:
     a word       Any in CAPITALS. He turns to it if it's listed under Words.
+                 If it isn't, he lets slip how to get there.
     mm           A murmur, or just Enter. He carries on.
     wait         An interruption. He goes back to the last story cut off.
   A story that's cut off builds up pressure, faster if you do more than murmur.
@@ -39,6 +40,7 @@ pub fn arrival(visit: Visit, seed: Int) -> Text {
 
 pub fn exchange(visit: Visit, said: Exchange) -> Text {
   var text = ""
+  if said.reply is some(reply) { text += paragraph(voice.retort(visit.talk, reply)) }
   if said.turn.bridge is :burst { text += paragraph("({voice.vary(visit.talk, omens)})") }
   for speech in voice.speak(visit.talk, said.move, said.turn) { text += paragraph(speech) }
   text + gauges(visit.talk) + words(visit.talk)

@@ -22,3 +22,8 @@ test "no words are offered when he wouldn't hear them" {
   expect shown(brink).contains("[############] GOOSE\n  | Words: too late.")
   expect shown(brink + [Move.murmur]).contains("Words: no use.")
 }
+
+test "a reply comes before the passage that he carries on with" {
+  expect shown([:stray("BANANA")])
+    .starts_with("Banana, is it? You do run on, don't you?\n\n—goose part two—\n")
+}

@@ -1,5 +1,7 @@
 // Puts a turn into the keeper's words.
+import unicode
 import ./life { Tale }
+import ./reply { Reply }
 import ./talk { Move, Talk, Turn }
 
 // How many words he repeats to show where he stopped.
@@ -20,6 +22,49 @@ pub fn speak(talk: Talk, move: Move, turn: Turn) -> List<Text> {
   if not lead_in.is_empty() { paragraphs.push(lead_in) }
   if turn.passage is some(at) { paragraphs.push(passage(tale, at)) }
   paragraphs
+}
+
+// He gets this in before the turn's own words.
+pub fn retort(talk: Talk, reply: Reply) -> Text {
+  tales = talk.life.tales
+  match reply {
+    :swept_away => "(Your word is swept away in the flood.)"
+    :puzzled(word) => puzzled(talk, capitalized(unicode.lower(word)))
+    :on_it(subject) if subject == talk.current =>
+      "Yes, {tales[subject].subject()}, that's what I'm telling you."
+    :on_it(subject) => "No, that's all there is of {tales[subject].subject()}. I'm sorry too."
+    :not_before(subject, obstacle) =>
+      not_before(talk, capitalized(tales[subject].subject()), tales[obstacle].subject())
+    :comes_into(subject, tale) if tale == talk.current =>
+      "{capitalized(tales[subject].subject())}? I'm just coming to that, if you'd let me speak."
+    :comes_into(subject, tale) =>
+      comes_into(talk, capitalized(tales[subject].subject()), tales[tale].subject())
+  }
+}
+
+fn puzzled(talk: Talk, word: Str) -> Text {
+  vary(talk, [
+    "{word}? Not up here. Not since the van stopped coming.",
+    "{word}? I've no story about that. I wish I had.",
+    "{word}, is it? You do run on, don't you?",
+  ])
+}
+
+fn not_before(talk: Talk, subject: Str, obstacle: Str) -> Text {
+  vary(talk, [
+    "{subject}? Oh, you'd never follow that until you've heard all about {obstacle}.",
+    "{subject}? I couldn't. Not with {obstacle} still on my chest.",
+    "{subject}? All in good time. It means nothing without the whole story of {obstacle}.",
+    "{subject}? There's a proper order to these things, and {obstacle} comes first.",
+  ])
+}
+
+fn comes_into(talk: Talk, subject: Str, tale: Str) -> Text {
+  vary(talk, [
+    "{subject}? You're jumping ahead. That comes into the story of {tale}.",
+    "{subject}? I can't get there from here. You'd have to go by way of {tale}.",
+    "{subject}? Remind me when I'm on {tale}.",
+  ])
 }
 
 // A dash marks each end at which the passage breaks a sentence.

@@ -1,0 +1,33 @@
+// What he makes of a word that doesn't steer him. These replies are how a player learns the way.
+import ./route
+import ./talk { Move, Talk, Turn }
+
+pub type Reply =
+  | swept_away  // He was in flood, and didn't hear it.
+  | puzzled(word: Text)
+  | on_it(subject: Int)  // It's the tale that he was on.
+  | not_before(subject: Int, obstacle: Int)
+  | comes_into(subject: Int, tale: Int)
+
+// `talk` is the state after the turn, so that a hint is good from where the player now stands.
+pub fn to(move: Move, turn: Turn, talk: Talk, was_flooding: Bool) -> Reply? {
+  is_deaf = was_flooding or turn.bridge is :burst
+  match move {
+    :murmur | :interruption => none
+    :stray(word) => if is_deaf { :swept_away } else { :puzzled(word) }
+    :subject(subject) if subject == turn.tale and subject != turn.from => none
+    :subject(_) if is_deaf => :swept_away
+    :subject(subject) if subject == turn.from => :on_it(subject)
+    :subject(subject) => hint(talk, subject)
+  }
+}
+
+// He gives away only the last link of the way to a subject.
+fn hint(talk: Talk, subject: Int) -> Reply {
+  if talk.in_the_way(subject) is some(obstacle) { return :not_before(subject, obstacle) }
+  way = route.find(talk, subject) else panic("every subject can be reached")
+  match way.tales {
+    [.., last_link, _] => :comes_into(subject, last_link)
+    else => :comes_into(subject, talk.current)  // He has named it in this very turn.
+  }
+}

@@ -1,0 +1,46 @@
+import ./helpers { Play, goose, life_with_fact, mabel, move_for, quarry, small_life, tuba }
+import ./life { Life }
+import ./visit { Visit }
+
+// His reply to the last of these moves. He has told one passage of the goose before them.
+fn last_reply(life: Life, moves: [Move]) -> Reply? {
+  var state = Visit.new(life)
+  var last: Reply? = none
+  for move in [Move.murmur] + moves { last = state.play(move).reply }
+  last
+}
+
+test "a move that works needs no reply" {
+  expect last_reply(small_life(), [each(Move.murmur, :interruption, :subject(mabel))]) is none
+}
+
+test "he says which tale leads to a subject, or which stands in its way" {
+  expect last_reply(small_life(), [:subject(tuba)]) == :comes_into(tuba, quarry)
+  expect last_reply(small_life(), [:subject(quarry)]) == :comes_into(quarry, goose)
+  expect last_reply(life_with_fact(), [:subject(quarry)]) == :not_before(quarry, mabel)
+}
+
+test "the subject that he's on, and a word that's no subject, get no hint" {
+  expect last_reply(small_life(), [:subject(goose)]) == :on_it(goose)
+  expect last_reply(small_life(), [:stray("X")]) == :puzzled("X")
+}
+
+test "a burst and its flood sweep a word away" {
+  brink = [Move.subject(mabel)] + List.filled(5, Move.stray("X"))
+  expect last_reply(small_life(), brink + List.filled(each(1, 2), Move.subject(tuba)))
+    == :swept_away
+}
+
+test "his hints are true" (seed: Int, plays: List<Play>) {
+  var state = Visit.new(life.generate(seed))
+  for play in [Play.murmur] + plays {
+    match state.play(move_for(play, state.talk)).reply {
+      some(:comes_into(subject, tale)) => expect state.talk.life.guests(tale).has(subject)
+      some(:not_before(subject, obstacle)) => {
+        expect state.talk.life.tales[subject].waits_for.has(obstacle)
+        expect not state.talk.is_finished(obstacle)
+      }
+      else => {}
+    }
+  }
+}
