@@ -3,7 +3,7 @@ import unicode
 import ./life { Life }
 import ./talk { Move }
 
-pub type Command = say(Move) | help | quit
+pub type Command = say(Move) | notes | help | quit
 
 const murmurs: List<Text> = [
   "AH", "OH", "UH", "UM", "YES", "YEAH", "AYE", "OK", "OKAY", "GO", "I", "QUITE", "REALLY", "RIGHT",
@@ -29,6 +29,7 @@ pub fn understand(line: Str, life: Life) -> Command {
     else => :say(if line.has('!') { :interruption } else { :murmur })
   }
 
+  if first == "NOTES" or first == "FORM" { return :notes }
   if first == "HELP" { return :help }
   if first == "QUIT" { return :quit }
   if interruptions.has(first) { return :say(:interruption) }

@@ -20,7 +20,8 @@ test "any other word is a stray, with nothing in it but letters and digits" {
   expect meaning("\u{1b}[2J") == :say(:stray("2J"))
 }
 
-test "help and quit aren't said to him" {
+test "notes, help and quit aren't said to him" {
+  expect meaning(each("notes", "form")) == :notes
   expect meaning(each("help", "?")) == :help
   expect meaning("Quit") == :quit
 }

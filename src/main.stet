@@ -29,11 +29,13 @@ fn play(seed: Int) {
   while reader.read_line() is some(line) {
     match input.understand(line.utf8_lossy(), visit.talk.life) {
       :quit => break
+      :notes => io.write_stdout("\n{screen.notes(visit)}")
       :help => io.write_stdout("\n{screen.help}")
       :say(move) => {
         if not Terminal.is_terminal(:input) { io.write_stdout(screen.echo(visit.talk, move)) }
         exchange = visit.play(move)
         io.write_stdout("\n{screen.exchange(visit, exchange)}")
+        if visit.is_won() { return }
       }
     }
   }

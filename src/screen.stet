@@ -15,7 +15,7 @@ pub const help: Text = """
     wait         An interruption. He goes back to the last story cut off.
   A story that's cut off builds up pressure, faster if you do more than murmur.
   When its gauge is full it bursts out, and then only "wait" will stop it.
-  These take no time: help, quit.
+  These take no time: notes, help, quit.
 
   """
 
@@ -35,7 +35,8 @@ pub fn arrival(visit: Visit, seed: Int) -> Text {
         + "visitor for months. He has the door open before you can knock, and he seems to have "
         + "started without you."
     )
-    + "{help}\n"
+    + paragraph("You need only three facts from him, to fill in this form:")
+    + "{form(visit)}\n{help}\n"
 }
 
 pub fn exchange(visit: Visit, said: Exchange) -> Text {
@@ -43,7 +44,55 @@ pub fn exchange(visit: Visit, said: Exchange) -> Text {
   if said.reply is some(reply) { text += paragraph(voice.retort(visit.talk, reply)) }
   if said.turn.bridge is :burst { text += paragraph("({voice.vary(visit.talk, omens)})") }
   for speech in voice.speak(visit.talk, said.move, said.turn) { text += paragraph(speech) }
-  text + gauges(visit.talk) + words(visit.talk)
+  if said.turn.passage is not none { text += progress(visit, said.turn.tale) }
+  if visit.is_won() { return text + victory(visit) }
+  text + status("Need", needs(visit)) + gauges(visit.talk) + words(visit.talk)
+}
+
+// What the player gains if that was the tale's last passage.
+fn progress(visit: Visit, tale: Int) -> Text {
+  if visit.answer(tale) is some(answer) { return paragraph("(You write down: {answer}.)") }
+  if not visit.talk.is_finished(tale) { return "" }
+  tales = visit.talk.life.tales
+  waiting = visit.questions().filter(question => visit.obstacles.get(question) == tale)
+  if waiting.is_empty() { return "" }
+  subjects = voice.listed(waiting.map(question => tales[question].subject()))
+  paragraph("(That's {tales[tale].subject()} drained. Try him on {subjects} again.)")
+}
+
+fn victory(visit: Visit) -> Text { paragraph("That's all three.") + form(visit) }
+
+pub fn notes(visit: Visit) -> Text {
+  tales = visit.talk.life.tales
+  var text = form(visit)
+  for subject, tale in visit.leads {
+    if visit.talk.channels[subject].told > 0 { continue }
+    text += "  The way to {tales[subject].subject()} is through {tales[tale].subject()}.\n"
+  }
+
+  drained = visit.talk.tales_where(tale => visit.talk.is_finished(tale))
+  if drained.is_empty() { return text }
+  text + wrapped("Drained: {drained.map(tale => tales[tale].word).join(", ")}.", "  ")
+}
+
+fn form(visit: Visit) -> Text {
+  var text = ""
+  for at, tale in visit.questions() {
+    fact = visit.talk.life.tales[tale].fact else panic("a question comes from a fact")
+    text += "  {at + 1}. {fact.question}  {visit.answer(tale) else "________"}\n"
+  }
+
+  text
+}
+
+fn needs(visit: Visit) -> Text {
+  tales = visit.talk.life.tales
+  needed = visit.questions().filter(tale => visit.answer(tale) is none).map(tale => {
+    obstacle = visit.known_obstacle(tale) else return copy tales[tale].word
+    "{tales[tale].word} (after {tales[obstacle].word})"
+  })
+
+  needed.join(", ")
 }
 
 pub fn walking_out() -> Text {

@@ -1,16 +1,29 @@
-import ./helpers { mabel, small_life }
+import ./helpers { mabel, quarry, small_life, tuba }
+import ./life { Life }
+import ./stock { Fact }
 
-// What's printed for the last of these moves. He has told one passage of the goose before them.
-fn shown(moves: [Move]) -> Text {
-  var state = Visit.new(small_life())
+// The tuba holds the only fact, and waits for Mabel.
+fn tuba_life() -> Life {
+  var small = small_life()
+  small.tales[tuba].fact = Fact { question: "What key is the TUBA in?", answer: "B flat" }
+  small.tales[tuba].waits_for = [mabel]
+  small
+}
+
+// The visit, and what's printed for the last of these moves. He has told one passage of the goose
+// before them.
+fn played(moves: [Move]) -> (Visit, Text) {
+  var state = Visit.new(tuba_life())
   var text = ""
   for move in [Move.murmur] + moves {
     said = state.play(move)
     text = exchange(state, said)
   }
 
-  text
+  (state, text)
 }
+
+fn shown(moves: [Move]) -> Text { played(moves).1 }
 
 test "the status shows each gauge, and the words that will work" {
   expect shown([:subject(mabel)])
@@ -26,4 +39,32 @@ test "no words are offered when he wouldn't hear them" {
 test "a reply comes before the passage that he carries on with" {
   expect shown([:stray("BANANA")])
     .starts_with("Banana, is it? You do run on, don't you?\n\n—goose part two—\n")
+}
+
+// These drain Mabel, and ask about the tuba meanwhile.
+fn draining() -> List<Move> { [:subject(mabel), :subject(tuba), :murmur, :murmur] }
+
+test "an obstacle is shown from when he names it until it's drained" {
+  expect shown(draining()[..1]).contains("| Need: TUBA\n")
+  expect shown(draining()[..2]).contains("| Need: TUBA (after MABEL)\n")
+  expect shown(draining())
+    .contains("(That's MABEL drained. Try him on the TUBA again.)\n\n  | Need: TUBA\n")
+}
+
+test "the notes hold the form, his leads and the tales that are drained" {
+  expect notes(played(draining() + [Move.subject(quarry)]).0)
+    == "  1. What key is the TUBA in?  ________\n  Drained: MABEL.\n"
+  expect notes(played([:subject(quarry)]).0)
+    == "  1. What key is the TUBA in?  ________\n  The way to the QUARRY is through the GOOSE.\n"
+}
+
+test "the answer is written down only when its tale ends" {
+  var moves = draining() + [Move.subject(quarry), :subject(tuba)]
+  while not played(moves).0.talk.is_finished(tuba) {
+    expect not shown(moves).contains("B flat") and not notes(played(moves).0).contains("B flat")
+    moves.push(:subject(tuba))
+  }
+
+  expect shown(moves).contains("(You write down: B flat.)")
+  expect shown(moves).contains("1. What key is the TUBA in?  B flat\n")
 }
