@@ -35,7 +35,7 @@ fn play(seed: Int) {
         if not Terminal.is_terminal(:input) { io.write_stdout(screen.echo(visit.talk, move)) }
         exchange = visit.play(move)
         io.write_stdout("\n{screen.exchange(visit, exchange)}")
-        if visit.is_won() { return }
+        if visit.is_over() { return }
       }
     }
   }

@@ -15,7 +15,7 @@ pub const help: Text = """
     wait         An interruption. He goes back to the last story cut off.
   A story that's cut off builds up pressure, faster if you do more than murmur.
   When its gauge is full it bursts out, and then only "wait" will stop it.
-  These take no time: notes, help, quit.
+  Each turn takes a minute. These take no time: notes, help, quit.
 
   """
 
@@ -35,7 +35,7 @@ pub fn arrival(visit: Visit, seed: Int) -> Text {
         + "visitor for months. He has the door open before you can knock, and he seems to have "
         + "started without you."
     )
-    + paragraph("You need only three facts from him, to fill in this form:")
+    + paragraph("You need only three facts from him before the last bus goes:")
     + "{form(visit)}\n{help}\n"
 }
 
@@ -46,7 +46,11 @@ pub fn exchange(visit: Visit, said: Exchange) -> Text {
   for speech in voice.speak(visit.talk, said.move, said.turn) { text += paragraph(speech) }
   if said.turn.passage is not none { text += progress(visit, said.turn.tale) }
   if visit.is_won() { return text + victory(visit) }
-  text + status("Need", needs(visit)) + gauges(visit.talk) + words(visit.talk)
+  if visit.is_over() { return text + missed_bus(visit) }
+  text
+    + status("Bus in {visit.minutes_left()} min. Need", needs(visit))
+    + gauges(visit.talk)
+    + words(visit.talk)
 }
 
 // What the player gains if that was the tale's last passage.
@@ -60,7 +64,47 @@ fn progress(visit: Visit, tale: Int) -> Text {
   paragraph("(That's {tales[tale].subject()} drained. Try him on {subjects} again.)")
 }
 
-fn victory(visit: Visit) -> Text { paragraph("That's all three.") + form(visit) }
+fn victory(visit: Visit) -> Text {
+  left = visit.minutes_left()
+  margin = if left == 0 {
+    "as it pulls away"
+  } else {
+    "with {left.with_noun("minute", "minutes")} to spare"
+  }
+
+  paragraph(
+    "That's all three. You cap your pen, and he stops, for the first time, and looks at it."
+  )
+    + paragraph("\"Well,\" he says. \"It's been lovely hearing all your news.\"")
+    + "{form(visit)}\n"
+    + paragraph("You catch the bus {margin}.")
+    + postscript(visit.talk)
+    + "THE END\n"
+}
+
+// What's still cut off has to come out somehow.
+fn postscript(talk: Talk) -> Text {
+  unfinished = talk.tales_where(tale => talk.is_cut_off(tale))
+  if unfinished.is_empty() {
+    return paragraph("You left nothing backed up. That night, for once, he sleeps right through.")
+  }
+
+  var text = paragraph("On Thursday a letter comes. There's no greeting.")
+  for tale in unfinished {
+    for part in voice.rest_of(talk, tale) { text += wrapped(part, "    ") + "\n" }
+  }
+
+  text
+}
+
+fn missed_bus(visit: Visit) -> Text {
+  paragraph("Far below, the last bus changes gear and goes away down the valley.")
+    + paragraph(
+      "\"Was that yours?\" says Mr {visit.talk.life.keeper}. \"Never mind, there's another in the "
+        + "spring. I've aired the bed. Now we can have a proper talk.\""
+    )
+    + "{form(visit)}\nTHE END\n"
+}
 
 pub fn notes(visit: Visit) -> Text {
   tales = visit.talk.life.tales

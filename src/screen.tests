@@ -45,10 +45,10 @@ test "a reply comes before the passage that he carries on with" {
 fn draining() -> List<Move> { [:subject(mabel), :subject(tuba), :murmur, :murmur] }
 
 test "an obstacle is shown from when he names it until it's drained" {
-  expect shown(draining()[..1]).contains("| Need: TUBA\n")
-  expect shown(draining()[..2]).contains("| Need: TUBA (after MABEL)\n")
-  expect shown(draining())
-    .contains("(That's MABEL drained. Try him on the TUBA again.)\n\n  | Need: TUBA\n")
+  expect shown(draining()[..1]).contains("Need: TUBA\n")
+  expect shown(draining()[..2]).contains("Need: TUBA (after MABEL)\n")
+  expect shown(draining()).contains("(That's MABEL drained. Try him on the TUBA again.)\n")
+  expect shown(draining()).contains("Need: TUBA\n")
 }
 
 test "the notes hold the form, his leads and the tales that are drained" {
@@ -67,4 +67,33 @@ test "the answer is written down only when its tale ends" {
 
   expect shown(moves).contains("(You write down: B flat.)")
   expect shown(moves).contains("1. What key is the TUBA in?  B flat\n")
+}
+
+test "each turn takes a minute, and the bus goes after the last" {
+  var state = Visit.new(life.generate(1))
+  for left in reverse 0..state.minutes {
+    said = state.play(:murmur)
+    expect exchange(state, said).contains(if left > 0 { "Bus in {left} min" } else { "last bus" })
+    expect state.is_over() == (left == 0)
+  }
+}
+
+test "after a win, he finishes by letter whatever was cut off" {
+  // The goose bursts out just before the answer, and is cut off again.
+  moves =
+    draining() + [Move.subject(quarry), :subject(tuba), :murmur, :murmur, :murmur, :interruption]
+  expect shown(moves).ends_with("""
+    On Thursday a letter comes. There's no greeting.
+
+        Back to the GOOSE. I'd got as far as "...goose part two"
+
+        —goose part three goose part four.
+
+        Back to the QUARRY. I'd got as far as "...This is quarry part one"
+
+        —quarry part two quarry part three quarry part four.
+
+    THE END
+
+    """)
 }

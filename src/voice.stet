@@ -13,8 +13,8 @@ pub fn speak(talk: Talk, move: Move, turn: Turn) -> List<Text> {
   lead_in = match turn.bridge {
     :carry_on => ""
     :slide => slide(talk, move, turn)
-    :go_back => "{go_back(talk, move, tale)} {cue(tale, turn)}"
-    :burst => "{burst(talk, tale)} {cue(tale, turn)}"
+    :go_back => "{go_back(talk, move, tale)} {cue(tale, talk.channels[turn.tale].told - 1)}"
+    :burst => "{burst(talk, tale)} {cue(tale, talk.channels[turn.tale].told - 1)}"
     :recap => recap(talk, turn.tale)
   }
 
@@ -22,6 +22,14 @@ pub fn speak(talk: Talk, move: Move, turn: Turn) -> List<Text> {
   if not lead_in.is_empty() { paragraphs.push(lead_in) }
   if turn.passage is some(at) { paragraphs.push(passage(tale, at)) }
   paragraphs
+}
+
+// All that's left of a tale that was cut off, in one go.
+pub fn rest_of(talk: Talk, cut_off: Int) -> List<Text> {
+  tale = talk.life.tales[cut_off]
+  told = talk.channels[cut_off].told
+  rest = tale.passages[told..].map(part => part.text).join(" ")
+  ["Back to {tale.subject()}. {cue(tale, told)}", "—{rest}"]
 }
 
 // He gets this in before the turn's own words.
@@ -127,9 +135,8 @@ fn burst(talk: Talk, tale: Tale) -> Text {
   ])
 }
 
-// He repeats the last few words that he said of the tale.
-fn cue(tale: Tale, turn: Turn) -> Text {
-  at = turn.passage else panic("he only goes back to a tale that has more to tell")
+// He repeats the last few words before the passage that he resumes with.
+fn cue(tale: Tale, at: Int) -> Text {
   words = tale.passages[at - 1].text.words().list()
   "I'd got as far as \"...{words.last_items(cue_words).join(" ")}\""
 }
