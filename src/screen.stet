@@ -13,7 +13,7 @@ pub const help: Text = """
                  If it isn't, he lets slip how to get there.
     mm           A murmur, or just Enter. He carries on.
     wait         An interruption. He goes back to the last story cut off.
-  A story that's cut off builds up pressure, faster if you do more than murmur.
+  A story that's cut off builds up pressure, faster if you speak than murmur.
   When its gauge is full it bursts out, and then only "wait" will stop it.
   Each turn takes a minute. These take no time: notes, help, quit.
 
@@ -47,10 +47,7 @@ pub fn exchange(visit: Visit, said: Exchange) -> Text {
   if said.turn.passage is not none { text += progress(visit, said.turn.tale) }
   if visit.is_won() { return text + victory(visit) }
   if visit.is_over() { return text + missed_bus(visit) }
-  text
-    + status("Bus in {visit.minutes_left()} min. Need", needs(visit))
-    + gauges(visit.talk)
-    + words(visit.talk)
+  text + position(visit) + status("Need", needs(visit)) + gauges(visit.talk) + words(visit.talk)
 }
 
 // What the player gains if that was the tale's last passage.
@@ -155,6 +152,15 @@ pub fn echo(talk: Talk, move: Move) -> Text {
   "> {unicode.lower(word)}\n"
 }
 
+fn position(visit: Visit) -> Text {
+  tale = visit.talk.life.tales[visit.talk.current]
+  told = visit.talk.channels[visit.talk.current].told
+  status(
+    "Bus in {visit.minutes_left()} min. He's on",
+    "{tale.word}, {told} of {tale.passages.size} told",
+  )
+}
+
 fn gauges(talk: Talk) -> Text {
   talk
     .tales_where(tale => talk.is_cut_off(tale))
@@ -180,7 +186,7 @@ fn words(talk: Talk) -> Text {
     if talk.is_finished(tale) { "{word} (told)" } else { word }
   })
 
-  status("Words", open.join(", "))
+  status("Words", if open.is_empty() { "none yet" } else { open.join(", ") })
 }
 
 fn status(label: Str, value: Str) -> Text { wrapped("{label}: {value}", "  | ") }

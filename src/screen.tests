@@ -97,3 +97,16 @@ test "after a win, he finishes by letter whatever was cut off" {
 
     """)
 }
+
+test "the status says how far he has got" {
+  expect shown([:murmur]).contains("He's on: GOOSE, 2 of 4 told\n")
+}
+
+test "a first passage that names only a fact offers no words" {
+  var small = tuba_life()
+  small.tales[0].passages[0].names = [0, tuba]
+  small.tales[0].passages[2].names = [mabel]
+  var state = Visit.new(small)
+  said = state.play(:murmur)
+  expect exchange(state, said).ends_with("Words: none yet\n")
+}

@@ -36,13 +36,16 @@ pub fn rest_of(talk: Talk, cut_off: Int) -> List<Text> {
 pub fn retort(talk: Talk, reply: Reply) -> Text {
   tales = talk.life.tales
   match reply {
-    :swept_away => "(Your word is swept away in the flood.)"
+    :swept_away => "(Your word is swept away.)"
     :puzzled(word) => puzzled(talk, capitalized(unicode.lower(word)))
     :on_it(subject) if subject == talk.current =>
       "Yes, {tales[subject].subject()}, that's what I'm telling you."
     :on_it(subject) => "No, that's all there is of {tales[subject].subject()}. I'm sorry too."
     :not_before(subject, obstacle) =>
       not_before(talk, capitalized(tales[subject].subject()), tales[obstacle].subject())
+    :comes_into(subject, tale) if talk.is_finished(subject) =>
+      "I've done {tales[subject].subject()}, you know. But there's a mention in the story of "
+        + "{tales[tale].subject()}."
     :comes_into(subject, tale) if tale == talk.current =>
       "{capitalized(tales[subject].subject())}? I'm just coming to that, if you'd let me speak."
     :comes_into(subject, tale) =>

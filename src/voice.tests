@@ -48,3 +48,10 @@ test "every wording of a change of subject names the subject" (seed: Int, plays:
     }
   }
 }
+
+test "a hint about a finished tale says that he has told it" {
+  var state = Talk.new(small_life())
+  for _ in 0..5 { _ = state.hear(:murmur) }
+  expect retort(state, :comes_into(goose, mabel))
+    == "I've done the GOOSE, you know. But there's a mention in the story of MABEL."
+}
