@@ -41,6 +41,24 @@ pub type Talk {
   pub readonly is_flooding: Bool = false,  // The current tale burst out, and words won't stop it.
 }
   claim @channels.size == @life.tales.size and 0 <= @current < @channels.size
+  claim every tale in 0..@channels.size { @channels[tale].told <= @life.tales[tale].passages.size }
+
+// The rules are stated in these terms, which share nothing with the code that they judge.
+spec fn is_drained(talk: Talk, tale: Int) -> Bool {
+  0 <= tale < talk.channels.size and talk.channels[tale].told == talk.life.tales[tale].passages.size
+}
+
+spec fn is_backed_up(talk: Talk, tale: Int) -> Bool {
+  0 <= tale < talk.channels.size
+    and tale != talk.current
+    and 0 < talk.channels[tale].told < talk.life.tales[tale].passages.size
+}
+
+spec fn was_named(talk: Talk, subject: Int) -> Bool {
+  any at in 0..talk.channels[talk.current].told {
+    talk.life.tales[talk.current].passages[at].names.has(subject)
+  }
+}
 
 pub fn Talk.new(take life: Life) -> Talk {
   require life.tales.size > 0
@@ -91,6 +109,31 @@ pub fn Talk.bursting(self) -> Int? {
 
 // Takes the player's move, and has him speak for one turn.
 pub fn Talk.hear(edit self, move: Move) -> Turn {
+  claim result.from == old @current and result.tale == @current and @life == old @life
+
+  // He changes the subject only to one that he has named, or by an announced return.
+  claim match result.bridge {
+    :carry_on => result.tale == result.from
+    :slide => was_named(old self, result.tale) and (old @channels)[result.tale].told == 0
+    :go_back | :burst => is_backed_up(old self, result.tale)
+    :recap => result.tale == result.from or was_named(old self, result.tale)
+  }
+
+  // A finished tale gets a recap, and any other gets the very next passage.
+  claim (result.bridge is :recap) == is_drained(old self, result.tale)
+  claim if result.bridge is :recap {
+    result.passage is none
+  } else {
+    result.passage == (old @channels)[result.tale].told
+  }
+
+  // No tale loses its place, or moves on without being told.
+  claim every each in 0..@channels.size {
+    @channels[each].told
+      == (old @channels)[each].told
+        + if each == result.tale and result.passage is not none { 1 } else { 0 }
+  }
+
   tale = @choose(move)
   bridge = @bridge_to(tale)
   passage = if bridge is :recap { none } else { some(@channels[tale].told) }
