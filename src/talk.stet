@@ -39,9 +39,22 @@ pub type Talk {
   pub readonly current: Int = 0,
   pub readonly turns: Size = 0,
   pub readonly is_flooding: Bool = false,  // The current tale burst out, and words won't stop it.
+  heard: ProofOnly<List<(Int, Int)>> = proof_only([]),  // each tale and passage told so far
 }
   claim @channels.size == @life.tales.size and 0 <= @current < @channels.size
   claim every tale in 0..@channels.size { @channels[tale].told <= @life.tales[tale].passages.size }
+  claim every tale in 0..@channels.size {
+    if is_backed_up(self, tale) { @channels[tale].cuts > 0 }
+  }
+
+  // He hasn't said a word of any tale that's still waiting for another.
+  claim every tale in 0..@channels.size {
+    if tale == @current or @channels[tale].told > 0 { is_clear(self, tale) }
+  }
+
+  claim every said in @heard {
+    0 <= said.0 < @channels.size and said.1 < @channels[said.0].told
+  }
 
 // The rules are stated in these terms, which share nothing with the code that they judge.
 spec fn is_drained(talk: Talk, tale: Int) -> Bool {
@@ -54,6 +67,15 @@ spec fn is_backed_up(talk: Talk, tale: Int) -> Bool {
     and 0 < talk.channels[tale].told < talk.life.tales[tale].passages.size
 }
 
+spec fn is_full(talk: Talk, tale: Int) -> Bool {
+  is_backed_up(talk, tale) and talk.channels[tale].pressure >= 12
+}
+
+spec fn is_clear(talk: Talk, tale: Int) -> Bool {
+  0 <= tale < talk.life.tales.size
+    and every other in talk.life.tales[tale].waits_for { is_drained(talk, other) }
+}
+
 spec fn was_named(talk: Talk, subject: Int) -> Bool {
   any at in 0..talk.channels[talk.current].told {
     talk.life.tales[talk.current].passages[at].names.has(subject)
@@ -61,7 +83,7 @@ spec fn was_named(talk: Talk, subject: Int) -> Bool {
 }
 
 pub fn Talk.new(take life: Life) -> Talk {
-  require life.tales.size > 0
+  require life.tales.size > 0 and life.tales[0].waits_for.is_empty()
   claim every channel in result.channels { channel.told == 0 }
 
   channels = List.filled(life.tales.size, Channel {})
@@ -134,15 +156,48 @@ pub fn Talk.hear(edit self, move: Move) -> Turn {
         + if each == result.tale and result.passage is not none { 1 } else { 0 }
   }
 
+  // Nobody hears the same passage twice.
+  claim if result.passage is some(at) {
+    not (old @heard).has((result.tale, at)) and @heard == old @heard + [(result.tale, at)]
+  } else {
+    @heard == old @heard
+  }
+
+  // Whatever is cut off gains pressure, and a tale bursts out just when one is full.
+  claim every each in 0..@channels.size {
+    if is_backed_up(self, each) { @channels[each].pressure > (old @channels)[each].pressure }
+  }
+
+  claim every each in 0..@channels.size {
+    if is_full(old self, each) {
+      result.bridge is :burst
+        and (old @channels)[result.tale].pressure >= (old @channels)[each].pressure
+    }
+  }
+
+  claim if result.bridge is :burst { is_full(old self, result.tale) }
+
+  // Short of a burst or a flood, the player's word is obeyed.
+  claim if move is :subject(asked) and result.bridge is not :burst and not old @is_flooding {
+    if is_backed_up(old self, asked)
+        or (was_named(old self, asked) and is_clear(old self, asked) and asked != result.from) {
+      result.tale == asked
+    }
+  }
+
   tale = @choose(move)
   bridge = @bridge_to(tale)
   passage = if bridge is :recap { none } else { some(@channels[tale].told) }
   turn = Turn { from: @current, tale, bridge, passage }
 
+  if tale != @current and not @is_finished(@current) { @channels[@current].cuts += 1 }
   @turns += 1
   @current = tale
-  if @is_cut_off(turn.from) { @channels[turn.from].cuts += 1 }
-  if bridge is not :recap { @channels[tale].told += 1 }
+  if passage is some(at) {
+    @channels[tale].told += 1
+    @heard = proof_only(@heard + [(tale, at)])
+  }
+
   @channels[tale].pressure = 0
   @channels[tale].last_turn = @turns
   @is_flooding =

@@ -39,6 +39,12 @@ pub fn Visit.questions(self) -> List<Int> {
 
 // What the player has written on the form for this tale.
 pub fn Visit.answer(self, tale: Int) -> Text? {
+  claim if result is some(written) {
+    @talk.channels[tale].told == @talk.life.tales[tale].passages.size
+      and @talk.life.tales[tale].fact is some(fact)
+      and written == fact.answer
+  }
+
   if not @talk.is_finished(tale) { return none }
   (try @talk.life.tales[tale].fact).answer
 }
