@@ -1,5 +1,9 @@
 // These tests run the real main on a simulated machine.
 import server/scenarios { becomes_true, run_command, start_command }
+import ./guide
+import ./helpers { Play, move_for }
+import ./life { Life }
+import ./talk { Move, Talk }
 
 fn with_game(scene: fn()) { scenarios.run(main, autostart: false, scene) }
 
@@ -36,5 +40,86 @@ test "a seed has to be a number" with scenarios {
   with_game(() => {
     run = run_command("--seed goose")
     expect run.exit_code == 2 and run.stdout == ""
+  })
+}
+
+// Plays these moves against this keeper, and returns all that's printed, on one line.
+fn transcript(seed: Int, moves: [Move]) -> Text {
+  start = Talk.new(life.generate(seed))
+  typed = moves.map(move => screen.echo(start, move)).join("").replace("> ", "")
+  run = run_command("--seed={seed}", input: typed)
+  expect run.exit_code == 0 and run.stderr == ""
+  run.stdout.words().list().join(" ")
+}
+
+test "typing the guide's moves fills in the form" (seed: u16) with scenarios {
+  keeper = life.generate(seed)
+  with_game(() => {
+    text = transcript(seed, guide.winning_moves(keeper)[1..] + [Move.murmur])
+    expect text.contains("You catch the bus with 15 minutes to spare.")
+      and text.ends_with("THE END")
+    for fact in keeper.tales.filter_map(tale => tale.fact) {
+      expect text.contains("{fact.question} {fact.answer}")
+    }
+  })
+}
+
+test "notes and help take no time" with scenarios {
+  with_game(() => {
+    plain = run_command("--seed 1", input: "mm\n").stdout.cut_text("> mm").1
+    expect plain is not none
+    expect run_command("--seed 1", input: "notes\nhelp\nmm\n").stdout.cut_text("> mm").1 == plain
+  })
+}
+
+// Checks the spec's three rules as a listener would, from nothing but the words of each turn.
+fn check_by_ear(keeper: Life, turns: [Str]) {
+  var told = List.filled(keeper.tales.size, 0), current = 0
+  for number, words in turns {
+    said_so_far = keeper.tales[current].passages[..told[current]].map(part => part.text).join(" ")
+    var subjects = List<Int>()
+    for at, tale in keeper.tales {
+      subject = tale.subject().lower_ascii()
+      is_shared = said_so_far.contains(tale.word)
+      if words.lower_ascii().contains("i've told you about {subject}:") {
+        expect is_shared and told[at] == tale.passages.size
+        subjects.push(at)
+      }
+
+      for part, passage in tale.passages {
+        if not words.contains(passage.text) { continue }
+        expect part == told[at]
+        if at != current and part == 0 { expect is_shared }
+        if at != current and part > 0 {
+          cue = tale.passages[part - 1].text.words().list().last_items(3).join(" ")
+          expect words.lower_ascii().contains("back to {subject}")
+          expect words.contains("{cue}\" —{passage.text}")
+        }
+
+        told[at] += 1
+        subjects.push(at)
+      }
+    }
+
+    // He speaks of exactly one tale in each turn.
+    expect subjects.size == 1 and (number > 0 or subjects[0] == 0)
+    current = subjects[0]
+  }
+}
+
+test "what's printed keeps the rules of the spec" (seed: u16, plays: List<Play>) with scenarios {
+  var state = Talk.new(life.generate(seed))
+  _ = state.hear(:murmur)
+  var moves = List<Move>()
+  for at in 0..100 {
+    move = move_for(plays.get(at) else :open_word(u8(at)), state)
+    _ = state.hear(move)
+    moves.push(move)
+  }
+
+  with_game(() => {
+    text = transcript(seed, moves)
+    expect text.ends_with("THE END")
+    check_by_ear(state.life, text.cut_text("On Thursday a letter").0.split_text(" > ").list())
   })
 }

@@ -14,3 +14,13 @@ expect_text usage
 printf 'wait\nwait\n' | "$PROGRAM" --seed 1 > out
 expect_text "I'd got as far as"
 expect_text 'You back away down the path'
+
+# The bus ends a visit, even if the input never does.
+yes mm | "$PROGRAM" --seed 1 > out
+expect_text 'the last bus changes gear'
+
+# A line of ten megabytes takes one turn, whether it's one word or many.
+head -c 10000000 /dev/zero | tr '\0' x | "$PROGRAM" --seed 1 > out
+expect_text '2 of 4 told'
+yes 'and so on' | head -n 1000000 | tr '\n' ' ' | "$PROGRAM" --seed 1 > out
+expect_text '2 of 4 told'
