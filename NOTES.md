@@ -15,3 +15,24 @@
 5. I get a fact only by hearing its story out, and he won't start that story until the ones in its
    way are drained.
 6. Every visit can be won before the bus goes.
+
+## Other rules
+- A life has 21 stories of four passages each. Three hold the facts, and they wait for one, two and
+  two others. He names only one such obstacle at a time.
+- A gauge is full at 12. In each turn it rises by the number of times that its story has been cut
+  off, and by one more unless the player murmurs. It empties when he goes back to the story.
+- A burst cuts off the story that he was on, even another flood. A flood lasts until its story ends
+  or is cut off.
+- A finished story's word gets a recap, which takes a turn and makes the words in that story work
+  again.
+- When a story ends and the player doesn't steer, he prefers a new story, then one that was cut off,
+  then a fact, and then a recap. An interruption with nothing cut off sends him the same way.
+- Of a whole sentence he catches the first subject, or else the first word. A word that means
+  nothing to him still takes a turn.
+- The bus leaves 15 minutes after a player who knew the whole life would finish, going to the
+  nearest needed story each time. A fact that comes in the last minute counts.
+- After a win, he finishes by letter whatever is still cut off. After a missed bus or `quit`, it
+  stays untold.
+- The end of the input is the same as `quit`. Winning, losing and quitting all exit with 0.
+- If the input isn't a terminal, each move is printed as he understood it, so that the output reads
+  as a transcript.
