@@ -16,6 +16,13 @@ test "each anecdote opens with its subject, and names a person, a place and a th
   }
 }
 
+// A flood is at least two passages in, and a thing may be a fact that he won't start yet.
+test "each anecdote names a person or a place early enough for a way out of its flood" {
+  for anecdote in all_anecdotes() {
+    expect anecdote.passages[..2].any(text => text.contains(`{person}`) or text.contains(`{place}`))
+  }
+}
+
 test "only the last passage finishes its sentence" {
   for anecdote in all_anecdotes() {
     for at, passage in anecdote.passages {

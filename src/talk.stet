@@ -52,6 +52,11 @@ pub type Talk {
     if tale == @current or @channels[tale].told > 0 { is_clear(self, tale) }
   }
 
+  // Only a tale that has been cut off and taken up again can flood, and only until it ends.
+  claim if @is_flooding {
+    @channels[@current].cuts > 0 and @channels[@current].told > 1 and not is_drained(self, @current)
+  }
+
   claim every said in @heard {
     0 <= said.0 < @channels.size and said.1 < @channels[said.0].told
   }
@@ -85,6 +90,7 @@ spec fn was_named(talk: Talk, subject: Int) -> Bool {
 pub fn Talk.new(take life: Life) -> Talk {
   require life.tales.size > 0 and life.tales[0].waits_for.is_empty()
   claim every channel in result.channels { channel.told == 0 }
+  claim not result.is_flooding
 
   channels = List.filled(life.tales.size, Channel {})
   Talk { life, channels }
@@ -177,6 +183,11 @@ pub fn Talk.hear(edit self, move: Move) -> Turn {
 
   claim if result.bridge is :burst { is_full(old self, result.tale) }
 
+  // A flood begins with a burst, and lasts until its tale ends or is cut off.
+  claim @is_flooding
+    == (not is_drained(self, result.tale)
+      and (result.bridge is :burst or (old @is_flooding and result.tale == result.from)))
+
   // Short of a burst or a flood, the player's word is obeyed.
   claim if move is :subject(asked) and result.bridge is not :burst and not old @is_flooding {
     if is_backed_up(old self, asked)
@@ -200,8 +211,8 @@ pub fn Talk.hear(edit self, move: Move) -> Turn {
 
   @channels[tale].pressure = 0
   @channels[tale].last_turn = @turns
-  @is_flooding =
-    not @is_finished(tale) and (bridge is :burst or (bridge is :carry_on and @is_flooding))
+  has_more = @channels[tale].told < @life.tales[tale].passages.size
+  @is_flooding = has_more and (bridge is :burst or (bridge is :carry_on and @is_flooding))
   for other in 0..@channels.size {
     if @is_cut_off(other) {
       @channels[other].pressure += rise(@channels[other].cuts, move)

@@ -114,3 +114,15 @@ test "he won't start a fact's tale until the one in its way is finished" {
   expect talk.hear(:subject(quarry))
     == Turn { from: mabel, tale: quarry, bridge: :slide, passage: 0 }
 }
+
+// He can only be stopped if he has somewhere else to go, which depends on how the stock is written.
+test "an interruption stops any flood, wherever the tale broke off" (seed: Int, plays: List<Play>) {
+  var talk = Talk.new(life.generate(seed))
+  for at in 0..80 {
+    _ = talk.hear(move_for(plays.get(at) else :open_word(u8(at)), talk))
+    if talk.is_flooding and talk.bursting() is none {
+      var stopped = copy talk
+      expect stopped.hear(:interruption).tale != talk.current and not stopped.is_flooding
+    }
+  }
+}
