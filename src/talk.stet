@@ -52,6 +52,12 @@ pub type Talk {
     if tale == @current or @channels[tale].told > 0 { is_clear(self, tale) }
   }
 
+  // The tale that he's on is the one that he spoke of last.
+  claim @channels[@current].last_turn == @turns
+  claim every tale in 0..@channels.size {
+    if tale != @current and @channels[tale].told > 0 { @channels[tale].last_turn < @turns }
+  }
+
   // Only a tale that has been cut off and taken up again can flood, and only until it ends.
   claim if @is_flooding {
     @channels[@current].cuts > 0 and @channels[@current].told > 1 and not is_drained(self, @current)
@@ -87,10 +93,31 @@ spec fn was_named(talk: Talk, subject: Int) -> Bool {
   }
 }
 
+spec fn can_turn_to(talk: Talk, tale: Int) -> Bool {
+  is_backed_up(talk, tale)
+    or (tale != talk.current and was_named(talk, tale) and is_clear(talk, tale))
+}
+
+// Whether the move gives him somewhere to go, if nothing bursts.
+spec fn steers(talk: Talk, move: Move) -> Bool {
+  match move {
+    :subject(asked) => can_turn_to(talk, asked) and not talk.is_flooding
+    :interruption => any tale in 0..talk.channels.size { is_backed_up(talk, tale) }
+    :murmur | :stray(_) => false
+  }
+}
+
+// He prefers a new story, then one that was cut off, then a fact, and then a recap.
+spec fn appeal(talk: Talk, tale: Int) -> Int {
+  if is_backed_up(talk, tale) { return 2 }
+  if not 0 <= tale < talk.channels.size or is_drained(talk, tale) { return 0 }
+  if talk.life.tales[tale].fact is none { 3 } else { 1 }
+}
+
 pub fn Talk.new(take life: Life) -> Talk {
   require life.tales.size > 0 and life.tales[0].waits_for.is_empty()
   claim every channel in result.channels { channel.told == 0 }
-  claim not result.is_flooding
+  claim result.life == life and result.current == 0 and result.turns == 0 and not result.is_flooding
 
   channels = List.filled(life.tales.size, Channel {})
   Talk { life, channels }
@@ -121,6 +148,8 @@ pub fn Talk.in_the_way(self, tale: Int) -> Int? {
 
 // Whether he could change to this tale now.
 pub fn Talk.is_open(self, tale: Int) -> Bool {
+  claim result == can_turn_to(self, tale)
+
   if not 0 <= tale < @channels.size or tale == @current { return false }
   @is_cut_off(tale) or (@has_named(tale) and @in_the_way(tale) is none)
 }
@@ -194,6 +223,43 @@ pub fn Talk.hear(edit self, move: Move) -> Turn {
         or (was_named(old self, asked) and is_clear(old self, asked) and asked != result.from) {
       result.tale == asked
     }
+  }
+
+  // An interruption sends him back to the tale that was cut off last.
+  claim if move is :interruption and result.bridge is not :burst {
+    every each in 0..@channels.size {
+      if is_backed_up(old self, each) {
+        result.bridge is :go_back
+          and (old @channels)[result.tale].last_turn >= (old @channels)[each].last_turn
+      }
+    }
+  }
+
+  claim @turns == old @turns + 1
+  claim every each in 0..@channels.size {
+    @channels[each].last_turn
+      == if each == result.tale { @turns } else { (old @channels)[each].last_turn }
+  }
+
+  // After a murmur or a word that doesn't work, he carries on until the tale ends. Then, or if he's
+  // interrupted with nothing cut off, he takes the tale that he likes best, if any is open.
+  claim if result.bridge is not :burst and not steers(old self, move) {
+    if move is not :interruption and not is_drained(old self, result.from) {
+      result.bridge is :carry_on
+    } else {
+      every each in 0..@channels.size {
+        if can_turn_to(old self, each) {
+          result.tale != result.from and appeal(old self, result.tale) >= appeal(old self, each)
+        }
+      }
+    }
+  }
+
+  // Only a burst, an interruption or a word for another tale ever leaves one half told.
+  claim if is_backed_up(self, result.from) {
+    result.bridge is :burst
+      or move is :interruption
+      or (move is :subject(asked) and asked == result.tale and not old @is_flooding)
   }
 
   tale = @choose(move)
