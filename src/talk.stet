@@ -47,6 +47,16 @@ pub type Talk {
     if is_backed_up(self, tale) { @channels[tale].cuts > 0 }
   }
 
+  // Only what's cut off has pressure, and it has at least one for each turn that it has been left.
+  // So it's full within twelve turns, whatever the player does.
+  claim every tale in 0..@channels.size {
+    if is_backed_up(self, tale) {
+      @channels[tale].pressure >= @turns - @channels[tale].last_turn
+    } else {
+      @channels[tale].pressure == 0
+    }
+  }
+
   // He hasn't said a word of any tale that's still waiting for another.
   claim every tale in 0..@channels.size {
     if tale == @current or @channels[tale].told > 0 { is_clear(self, tale) }
@@ -54,6 +64,7 @@ pub type Talk {
 
   // The tale that he's on is the one that he spoke of last.
   claim @channels[@current].last_turn == @turns
+  claim if @turns > 0 { @channels[@current].told > 0 or is_drained(self, @current) }
   claim every tale in 0..@channels.size {
     if tale != @current and @channels[tale].told > 0 { @channels[tale].last_turn < @turns }
   }
@@ -116,7 +127,7 @@ spec fn appeal(talk: Talk, tale: Int) -> Int {
 
 pub fn Talk.new(take life: Life) -> Talk {
   require life.tales.size > 0 and life.tales[0].waits_for.is_empty()
-  claim every channel in result.channels { channel.told == 0 }
+  claim every channel in result.channels { channel.told == 0 and channel.cuts == 0 }
   claim result.life == life and result.current == 0 and result.turns == 0 and not result.is_flooding
 
   channels = List.filled(life.tales.size, Channel {})
@@ -160,6 +171,8 @@ pub fn Talk.tales_where(self, test: fn(Int) -> Bool) -> List<Int> {
 
 // The tale that will burst out in the next turn, whatever the player says.
 pub fn Talk.bursting(self) -> Int? {
+  claim (result is not none) == any tale in 0..@channels.size { is_full(self, tale) }
+
   full = @tales_where(tale => @is_cut_off(tale) and @channels[tale].pressure >= bursting_point)
   full.max_by(tale => @channels[tale].pressure)
 }
@@ -211,6 +224,25 @@ pub fn Talk.hear(edit self, move: Move) -> Turn {
   }
 
   claim if result.bridge is :burst { is_full(old self, result.tale) }
+
+  // A gauge rises by the number of times that its tale has been cut off, and by one more unless the
+  // player murmurs. It empties when he goes back to the tale.
+  claim every each in 0..@channels.size {
+    @channels[each].cuts
+      == (old @channels)[each].cuts
+        + if each == result.from and is_backed_up(self, each) { 1 } else { 0 }
+  }
+
+  claim every each in 0..@channels.size {
+    if is_backed_up(self, each) {
+      @channels[each].pressure
+        == (old @channels)[each].pressure
+          + @channels[each].cuts
+          + if move is :murmur { 0 } else { 1 }
+    }
+  }
+
+  claim @channels[result.tale].pressure == 0
 
   // A flood begins with a burst, and lasts until its tale ends or is cut off.
   claim @is_flooding
@@ -279,8 +311,10 @@ pub fn Talk.hear(edit self, move: Move) -> Turn {
   @channels[tale].last_turn = @turns
   has_more = @channels[tale].told < @life.tales[tale].passages.size
   @is_flooding = has_more and (bridge is :burst or (bridge is :carry_on and @is_flooding))
+
+  // This can't ask `is_cut_off`, since the type's claims don't hold until every gauge has risen.
   for other in 0..@channels.size {
-    if @is_cut_off(other) {
+    if other != tale and 0 < @channels[other].told < @life.tales[other].passages.size {
       @channels[other].pressure += rise(@channels[other].cuts, move)
     }
   }
