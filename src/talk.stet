@@ -79,7 +79,7 @@ pub type Talk {
   }
 
 // The rules are stated in these terms, which share nothing with the code that they judge.
-spec fn is_drained(talk: Talk, tale: Int) -> Bool {
+pub spec fn is_drained(talk: Talk, tale: Int) -> Bool {
   0 <= tale < talk.channels.size and talk.channels[tale].told == talk.life.tales[tale].passages.size
 }
 

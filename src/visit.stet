@@ -2,7 +2,7 @@
 import ./guide
 import ./life { Life }
 import ./reply { Reply }
-import ./talk { Move, Talk, Turn }
+import ./talk { Move, Talk, Turn, is_drained }
 
 // The bus allows this much longer than the guide needs, for the player to learn the way.
 const spare_minutes = 15
@@ -18,12 +18,26 @@ pub type Visit {
 // All that happened in one turn.
 pub data Exchange { move: Move, reply: Reply?, turn: Turn }
 
+spec fn has_told_every_fact(talk: Talk) -> Bool {
+  every at, tale in talk.life.tales {
+    if tale.fact is not none { is_drained(talk, at) }
+  }
+}
+
 pub fn Visit.new(take life: Life) -> Visit {
+  claim result.talk.life == life and result.talk.turns == 0 and result.minutes >= 15
+
   minutes = guide.winning_moves(life).size + spare_minutes
   Visit { talk: Talk.new(life), minutes }
 }
 
 pub fn Visit.play(edit self, move: Move) -> Exchange {
+  // Nothing can be said, and so nothing won, once the bus has gone.
+  proved require @talk.turns < @minutes
+
+  // A turn takes one minute, and the bus doesn't wait.
+  claim @talk.turns == old @talk.turns + 1 and @minutes == old @minutes
+
   was_flooding = @talk.is_flooding
   turn = @talk.hear(move)
   said = reply.to(move, turn, @talk, was_flooding)
@@ -34,6 +48,11 @@ pub fn Visit.play(edit self, move: Move) -> Exchange {
 
 // The tales whose facts the player came for.
 pub fn Visit.questions(self) -> List<Int> {
+  claim every tale: Int {
+    result.has(tale)
+      == (0 <= tale < @talk.life.tales.size and @talk.life.tales[tale].fact is not none)
+  }
+
   @talk.tales_where(tale => @talk.life.tales[tale].fact is not none)
 }
 
@@ -43,6 +62,10 @@ pub fn Visit.answer(self, tale: Int) -> Text? {
     @talk.channels[tale].told == @talk.life.tales[tale].passages.size
       and @talk.life.tales[tale].fact is some(fact)
       and written == fact.answer
+  }
+
+  claim if is_drained(@talk, tale) and @talk.life.tales[tale].fact is not none {
+    result is not none
   }
 
   if not @talk.is_finished(tale) { return none }
@@ -55,8 +78,17 @@ pub fn Visit.known_obstacle(self, tale: Int) -> Int? {
   if @talk.is_finished(obstacle) { none } else { obstacle }
 }
 
-pub fn Visit.is_won(self) -> Bool { @questions().all(tale => @answer(tale) is not none) }
+pub fn Visit.is_won(self) -> Bool {
+  claim result == has_told_every_fact(@talk)
+
+  @questions().all(tale => @answer(tale) is not none)
+}
 
 pub fn Visit.minutes_left(self) -> Int { @minutes - @talk.turns }
 
-pub fn Visit.is_over(self) -> Bool { @is_won() or @minutes_left() <= 0 }
+// A fact that comes in the last minute counts, since a win doesn't depend on the time.
+pub fn Visit.is_over(self) -> Bool {
+  claim result == (has_told_every_fact(@talk) or @talk.turns >= @minutes)
+
+  @is_won() or @minutes_left() <= 0
+}

@@ -1,0 +1,64 @@
+import sim
+import ./helpers { Play, move_for }
+import ./screen
+
+// What's printed for the last turn, if the guide plays and the bus leaves this much later than it
+// needs.
+fn ending(seed: Int, spare: Int) -> Text {
+  keeper = life.generate(seed)
+  moves = guide.winning_moves(keeper)
+  var state = Visit { talk: Talk.new(keeper), minutes: moves.size + spare }
+  var text = ""
+  for move in moves {
+    if state.is_over() { break }
+    said = state.play(move)
+    text = screen.exchange(state, said)
+  }
+
+  text
+}
+
+test "a fact in the last minute counts, and one a minute later doesn't" (seed: Int) {
+  expect ending(seed, 1).contains("You catch the bus with 1 minute to spare.")
+  expect ending(seed, 0).contains("You catch the bus as it pulls away.")
+  missed = ending(seed, -1)
+  expect missed.contains("the last bus changes gear") and missed.count("________") == 1
+  expect not missed.contains("You catch the bus") and not missed.contains("a letter comes")
+}
+
+// The same life, but with another answer to this tale's question, in its last passage too.
+fn with_other_answer(keeper: Life, tale: Int) -> Life {
+  var other = copy keeper
+  if edit other.tales[tale].fact is some(fact) { fact.answer = "something else" }
+  other.tales[tale].passages[3].text = "something else."
+  other
+}
+
+test "nothing that's printed depends on an answer until its tale is told to the end" (
+  seed: Int,
+  plays: List<Play>,
+) {
+  keeper = life.generate(seed)
+  var real = Visit.new(keeper)
+  secret = real.questions()[each(0..3)]
+  var other = Visit.new(with_other_answer(keeper, secret))
+  expect screen.arrival(real, seed) == screen.arrival(other, seed)
+
+  // The guide's moves come first for a while, so that the plays can start close to a fact.
+  guided = guide.winning_moves(keeper)
+  lead = guided.size - Sim.below(guided.size)
+  while not real.is_over() {
+    at = real.talk.turns
+    move = if at < lead {
+      guided[at]
+    } else {
+      move_for(plays.get(at - lead) else :open_word(u8(at)), real.talk)
+    }
+
+    said = real.play(move)
+    other_said = other.play(move)
+    is_same = screen.exchange(real, said) == screen.exchange(other, other_said)
+      and screen.notes(real) == screen.notes(other)
+    expect is_same == (real.talk.channels[secret].told < 4)
+  }
+}
