@@ -17,7 +17,7 @@ pub fn winning_moves(life: Life) -> List<Move> {
 }
 
 // Returns none once every fact has been told.
-fn next_move(talk: Talk) -> Move? {
+pub fn next_move(talk: Talk) -> Move? {
   wanted = talk.tales_where(tale => is_wanted(talk, tale))
   if wanted.is_empty() { return none }
   if talk.turns == 0 or wanted.has(talk.current) { return :murmur }
