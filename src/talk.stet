@@ -83,7 +83,7 @@ pub spec fn is_drained(talk: Talk, tale: Int) -> Bool {
   0 <= tale < talk.channels.size and talk.channels[tale].told == talk.life.tales[tale].passages.size
 }
 
-spec fn is_backed_up(talk: Talk, tale: Int) -> Bool {
+pub spec fn is_backed_up(talk: Talk, tale: Int) -> Bool {
   0 <= tale < talk.channels.size
     and tale != talk.current
     and 0 < talk.channels[tale].told < talk.life.tales[tale].passages.size
@@ -93,18 +93,18 @@ spec fn is_full(talk: Talk, tale: Int) -> Bool {
   is_backed_up(talk, tale) and talk.channels[tale].pressure >= 12
 }
 
-spec fn is_clear(talk: Talk, tale: Int) -> Bool {
+pub spec fn is_clear(talk: Talk, tale: Int) -> Bool {
   0 <= tale < talk.life.tales.size
     and every other in talk.life.tales[tale].waits_for { is_drained(talk, other) }
 }
 
-spec fn was_named(talk: Talk, subject: Int) -> Bool {
+pub spec fn was_named(talk: Talk, subject: Int) -> Bool {
   any at in 0..talk.channels[talk.current].told {
     talk.life.tales[talk.current].passages[at].names.has(subject)
   }
 }
 
-spec fn can_turn_to(talk: Talk, tale: Int) -> Bool {
+pub spec fn can_turn_to(talk: Talk, tale: Int) -> Bool {
   is_backed_up(talk, tale)
     or (tale != talk.current and was_named(talk, tale) and is_clear(talk, tale))
 }
@@ -150,6 +150,8 @@ pub fn Talk.has_named(self, subject: Int) -> Bool {
 
 // The first of the tales that he has to finish before he'll start this one.
 pub fn Talk.in_the_way(self, tale: Int) -> Int? {
+  claim (result is none) == is_clear(self, tale)
+
   for other in @life.tales[tale].waits_for {
     if not @is_finished(other) { return other }
   }
