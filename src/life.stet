@@ -47,6 +47,8 @@ fn Draft.new(edit rng: random.Rng, anecdote: Anecdote) -> Draft {
 }
 
 pub fn generate(seed: Int) -> Life {
+  claim terminates
+
   var rng = random.new(seed)
   var drafts = List<Draft>()
   for shelf in [stock.people, stock.places, stock.things] {

@@ -26,6 +26,7 @@ spec fn has_told_every_fact(talk: Talk) -> Bool {
 
 pub fn Visit.new(take life: Life) -> Visit {
   claim result.talk.life == life and result.talk.turns == 0 and result.minutes >= 15
+  claim terminates
 
   minutes = guide.winning_moves(life).size + spare_minutes
   Visit { talk: Talk.new(life), minutes }
@@ -37,6 +38,7 @@ pub fn Visit.play(edit self, move: Move) -> Exchange {
 
   // A turn takes one minute, and the bus doesn't wait.
   claim @talk.turns == old @talk.turns + 1 and @minutes == old @minutes
+  claim terminates
 
   was_flooding = @talk.is_flooding
   turn = @talk.hear(move)
