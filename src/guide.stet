@@ -4,15 +4,26 @@ part proofs/guide
 
 import ./life { Life }
 import ./route { Route, can_start_at, leads_to, turns_until }
-import ./talk { Move, Talk, Turn, is_clear, is_drained }
+import ./talk { Move, Talk, Turn, has_told_every_fact, is_clear, is_drained, played }
+
+// Whether these moves get every fact told, when the first is the murmur that the game plays itself.
+pub spec fn is_winning(life: Life, moves: [Move]) -> Bool {
+  (moves.size == 0 or moves[0] is :murmur)
+    and played(life, moves) is some(end)
+    and has_told_every_fact(end)
+}
 
 // The moves of a winning visit, starting with the murmur that stands for his opening.
 pub fn winning_moves(life: Life) -> List<Move> {
   claim terminates
+  claim is_winning(life, result)
 
   var talk = Talk.new(life)
   var moves = List<Move>()
   while next_move(talk) is some(move) {
+    invariant played(life, moves) == talk
+    invariant talk.turns == moves.size and (moves.size == 0 or moves[0] is :murmur)
+
     // Each turn tells a passage, or gets past the opening or a flood, or else is a recap that
     // brings him nearer to a tale that's wanted.
     decreases (
@@ -36,6 +47,7 @@ pub fn winning_moves(life: Life) -> List<Move> {
 
 // Returns none once every fact has been told.
 pub fn next_move(talk: Talk) -> Move? {
+  claim if result is none { has_told_every_fact(talk) }
   claim if result is some(move) and talk.turns > 0 and not talk.is_flooding {
     match move {
       :murmur => not is_drained(talk, talk.current)

@@ -125,6 +125,27 @@ spec fn appeal(talk: Talk, tale: Int) -> Int {
   if talk.life.tales[tale].fact is none { 3 } else { 1 }
 }
 
+pub spec fn has_told_every_fact(talk: Talk) -> Bool {
+  every at, tale in talk.life.tales {
+    if tale.fact is not none { is_drained(talk, at) }
+  }
+}
+
+// Where the monologue stands after these moves.
+pub spec fn played(life: Life, moves: [Move]) -> Talk? {
+  last = moves.last() else return at_start(life)
+  after_hearing(try played(life, moves[..moves.size - 1]), last)
+}
+
+// These two are only for claims, to which a call that doesn't return gives none.
+pub fn at_start(life: Life) -> Talk? { Talk.new(life) }
+
+pub fn after_hearing(talk: Talk, move: Move) -> Talk? {
+  var next = copy talk
+  _ = next.hear(move)
+  next
+}
+
 pub fn Talk.new(take life: Life) -> Talk {
   require life.tales.size > 0 and life.tales[0].waits_for.is_empty()
   claim every channel in result.channels { channel.told == 0 and channel.cuts == 0 }

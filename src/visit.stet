@@ -1,8 +1,8 @@
 // One visit to the dam, from the greeting to the farewell.
-import ./guide
+import ./guide { is_winning }
 import ./life { Life }
 import ./reply { Reply }
-import ./talk { Move, Talk, Turn, is_drained }
+import ./talk { Move, Talk, Turn, after_hearing, has_told_every_fact, is_drained, played }
 
 // The bus allows this much longer than the guide needs, for the player to learn the way.
 const spare_minutes = 15
@@ -18,14 +18,15 @@ pub type Visit {
 // All that happened in one turn.
 pub data Exchange { move: Move, reply: Reply?, turn: Turn }
 
-spec fn has_told_every_fact(talk: Talk) -> Bool {
-  every at, tale in talk.life.tales {
-    if tale.fact is not none { is_drained(talk, at) }
-  }
-}
-
 pub fn Visit.new(take life: Life) -> Visit {
   claim result.talk.life == life and result.talk.turns == 0 and result.minutes >= 15
+
+  // It can be won with fifteen minutes to spare.
+  claim played(life, []) == result.talk
+  claim any moves: List<Move> {
+    is_winning(life, moves) and moves.size + 15 == result.minutes
+  }
+
   claim terminates
 
   minutes = guide.winning_moves(life).size + spare_minutes
@@ -38,6 +39,7 @@ pub fn Visit.play(edit self, move: Move) -> Exchange {
 
   // A turn takes one minute, and the bus doesn't wait.
   claim @talk.turns == old @talk.turns + 1 and @minutes == old @minutes
+  claim after_hearing(old @talk, move) == @talk
   claim terminates
 
   was_flooding = @talk.is_flooding
