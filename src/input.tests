@@ -1,4 +1,5 @@
 import ./helpers { goose, mabel, small_life }
+import ./stock
 
 fn meaning(line: Str) -> Command { understand(line, small_life()) }
 
@@ -24,4 +25,16 @@ test "notes, help and quit aren't said to him" {
   expect meaning(each("notes", "form")) == :notes
   expect meaning(each("help", "?")) == :help
   expect meaning("Quit") == :quit
+}
+
+// A subject is caught before anything else, so an anecdote about a WELL would spoil that murmur.
+test "every subject in the stock can be typed, and none hides another move" {
+  for anecdote in stock.people + stock.places + stock.things + stock.facts {
+    for word in anecdote.words.split('|') {
+      var keeper = small_life()
+      keeper.tales[goose].word = word
+      expect understand(word.lower_ascii(), keeper) == :say(:subject(goose))
+      expect understand(word, Life { ..keeper, tales: [] }) == :say(:stray(word))
+    }
+  }
 }

@@ -1,4 +1,4 @@
-import ./helpers { mabel, quarry, small_life, tuba }
+import ./helpers { Play, goose, mabel, move_for, quarry, small_life, tuba }
 import ./life { Life }
 import ./stock { Fact }
 
@@ -30,6 +30,31 @@ test "the status shows each gauge, and the words that will work" {
     .ends_with("  | Cut off: [##..........] GOOSE\n  | Words: GOOSE, QUARRY\n")
 }
 
+test "a word is listed just when it will steer him, and each gauge shows its pressure" (
+  seed: Int,
+  plays: List<Play>,
+) {
+  var state = Visit.new(life.generate(seed))
+  for at in 0..30 {
+    said = state.play(
+      if at == 0 { :murmur } else { move_for(plays.get(at) else :open_word(u8(at)), state.talk) }
+    )
+    if state.is_over() { return }
+    text = exchange(state, said)
+    listed = (text.cut_text("| Words: ").1 else "").words().map(word => word.trim_suffix(","))
+    for subject, tale in state.talk.life.tales {
+      var next = copy state.talk
+      turn = next.hear(:subject(subject))
+      is_obeyed = turn.tale == subject and turn.from != subject and turn.bridge is not :burst
+      expect listed.has(tale.word) == is_obeyed
+
+      pressure = min(state.talk.channels[subject].pressure, 12)
+      gauge = "[{"#".repeat(pressure)}{".".repeat(12 - pressure)}] {tale.word}\n"
+      expect text.contains(gauge) == (pressure > 0)
+    }
+  }
+}
+
 test "no words are offered when he wouldn't hear them" {
   brink = [Move.subject(mabel)] + List.filled(5, Move.stray("X"))
   expect shown(brink).contains("[############] GOOSE\n  | Words: too late.")
@@ -56,6 +81,15 @@ test "the notes hold the form, his leads and the tales that are drained" {
     == "  1. What key is the TUBA in?  ________\n  Drained: MABEL.\n"
   expect notes(played([:subject(quarry)]).0)
     == "  1. What key is the TUBA in?  ________\n  The way to the QUARRY is through the GOOSE.\n"
+}
+
+test "a lead leaves the notes once he has started on its subject" {
+  expect not notes(played([:subject(quarry), :subject(quarry)]).0).contains("The way to")
+}
+
+test "asked for more of a tale that has ended, he says that there isn't any" {
+  expect shown([:murmur, :murmur, :murmur, :subject(goose)])
+    .starts_with("No, that's all there is of the GOOSE.")
 }
 
 test "the answer is written down only when its tale ends" {
