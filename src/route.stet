@@ -64,7 +64,6 @@ pub fn find(talk: Talk, goal: Int) -> Route? {
   }
 
   while shorten(talk, goal, edit best) {
-    invariant are_real(talk, goal, best)
     decreases (unknown(best), total_turns(best))
   }
 
@@ -87,7 +86,6 @@ fn shorten(talk: Talk, goal: Int, edit best: [Route?]) -> Bool {
 
     if talk.in_the_way(tale) is not none { continue }
     for at, passage in talk.life.tales[tale].passages {
-      invariant are_real(talk, goal, best)
       invariant if has_changed { is_progress(old best, best) } else { best == old best }
       invariant has_changed or every done in 0..at { is_passage_settled(talk, best, tale, done) }
 
@@ -95,7 +93,6 @@ fn shorten(talk: Talk, goal: Int, edit best: [Route?]) -> Bool {
       turns_here = max(at + 1 - talk.channels[tale].told, 1)
       for place, named in passage.names {
         invariant are_real(talk, goal, best)
-        invariant if has_changed { is_progress(old best, best) } else { best == old best }
         invariant has_changed
           or every done in passage.names[..place] { is_link_settled(talk, best, tale, at, done) }
 

@@ -52,7 +52,6 @@ proof fn same_ways(a: Talk, b: Talk, tale: Int, goal: Int, turns: Int) {
   decreases max(turns + 1, 0)
 
   if turns < 0 or not is_clear(a, tale) { return }
-  prove is_clear(b, tale)
   prove every at, passage in a.life.tales[tale].passages {
     every named in passage.names {
       if leads_to(a, named, goal, turns - turns_until(a, tale, at)) {

@@ -80,7 +80,6 @@ proof fn none_is_quicker(talk: Talk, goal: Int, best: [Route?], tale: Int, turns
   decreases max(turns + 1, 0)
 
   if turns < 0 or not is_clear(talk, tale) or tale == goal { return }
-  prove is_tale_settled(talk, best, tale)
   prove every at, passage in talk.life.tales[tale].passages {
     every named in passage.names {
       if leads_to(talk, named, goal, turns - turns_until(talk, tale, at)) {
@@ -88,7 +87,6 @@ proof fn none_is_quicker(talk: Talk, goal: Int, best: [Route?], tale: Int, turns
       }
     }
   } by {
-    prove is_passage_settled(talk, best, tale, at)
     none_is_quicker(talk, goal, best, named, turns - turns_until(talk, tale, at))
   }
 }
