@@ -26,7 +26,8 @@
 - A finished story's word gets a recap, which takes a turn and makes the words in that story work
   again.
 - When a story ends and the player doesn't steer, he prefers a new story, then one that was cut off,
-  then a fact, and then a recap. An interruption with nothing cut off sends him the same way.
+  then a fact, and then a recap. An interruption with nothing cut off sends him the same way. If
+  no story is open either, which can happen when he has named only a fact that waits, he carries on.
 - Of a whole sentence he catches the first subject, or else the first word. A word that means
   nothing to him still takes a turn.
 - The bus leaves 15 minutes after a player who knew the whole life would finish, going to the

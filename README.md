@@ -24,24 +24,56 @@ through the others, and watch the gauges. When one is full, that story bursts ou
 and then only `wait` will stop it.
 
 ## What's proved
-These hold for every life and every move. They're about which passage he tells next (src/talk.stet).
+These hold for every life and every move. They're about what he decides, and stop short of the words
+that are printed. None of them rules out a panic.
+
+**Which passage he tells next** (src/talk.stet)
 - He changes the subject only to something that he has named in the story he's leaving, or as a
   return to a story that was cut off.
 - A story always goes on with its very next passage, however long it was left. No passage is told
   twice, and a finished story only ever gets a recap.
-- A story that's cut off gains pressure in every turn. If any are full, the fullest bursts out, and
-  nothing bursts before it's full.
-- Short of a burst or a flood, he obeys a word for a story that was cut off, or for one that he has
-  just named and that waits for no other.
-- He doesn't start a story until those that it waits for are finished, and the form gets an answer
-  only once its story has been told to the end.
+- He doesn't start a story until those that it waits for are finished.
+
+**Pressure and floods** (src/talk.stet)
+- In each turn, a story that's cut off gains as much pressure as the number of times that it has
+  been cut off, and one more unless you murmur. So it's full within twelve turns. Its gauge empties
+  when he goes back to it.
+- If any are full, the fullest bursts out, and nothing bursts before it's full.
+- A flood begins only with a burst, and lasts just until its story ends or is cut off.
+
+**What your move does, unless something bursts** (src/talk.stet)
+- Outside a flood, he obeys a word for a story that was cut off, or for one that he has just named
+  and that waits for no other.
+- After a murmur or any other word, he carries on with a story that isn't finished.
+- `wait` sends him back to the story that was cut off last, even in a flood.
+- When his story has ended and you don't steer, or you say `wait` with nothing cut off, he takes
+  another if any is open. He prefers a new story, then one that was cut off, then a fact, and then a
+  recap.
+
+**The form and the bus** (src/visit.stet and src/guide.stet)
+- The form has an answer just when its story has been told to the end, and it's that story's answer.
+- A visit is won just when every fact's story has been told, and over just when it's won or the bus
+  has gone. A turn takes one minute, and none is taken after the bus.
+- Making a life, timing the bus and deciding a turn never loop forever.
+- Every visit that starts has moves that get every fact told with 15 minutes to spare.
+
+## What's checked at run time
+The bus is timed at each start by playing that life through. If a fact couldn't be reached, the game
+would stop with a panic before its first line. It would do the same if you asked for a subject that
+had no way to it. That neither happens is only tested.
 
 ## What's only tested
-- That the printed words match those decisions: a passage really names its subjects, a return is
-  announced with the words where he stopped, and a recap says that it's one.
-- That every subject can be reached, his hints are true, and no story stays cut off for long.
-- That every visit can be won. The bus is timed at each start by playing that life through.
+- That every subject can be reached. `slow/every_keeper.sh`, which the gate doesn't run, also starts
+  all 100,000 keepers that the game can pick for itself.
+- That the printed words match his decisions: a passage really names its subjects, a return is
+  announced with the words where he stopped, and a recap says that it's one. Whole printed visits
+  are checked, both won and lost, with their endings.
+- That the letter after a win has the rest of each half-told story, from the very word, and nothing
+  else.
+- That nothing printed gives an answer away early, and the gauges and listed words are true.
+- That his hints are true, `wait` always has somewhere to send him in a flood, murmuring gets every
+  story told in the end, and a full story soon gets its turn among other full ones.
 - That a newcomer who follows his hints usually wins, and a player who never steers seldom does.
-- Reading what you type, the layout, and the endings.
+- Reading what you type, and the layout.
 
 The anecdotes are plain text in src/tales/, and src/stock.stet says how to write one.

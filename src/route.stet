@@ -72,7 +72,8 @@ pub fn find(talk: Talk, goal: Int) -> Route? {
   try starts.filter_map(tale => best[tale]).min_by(route => route.turns)
 }
 
-// One round of Bellman-Ford over each tale's best route. Returns whether any got shorter.
+// One round of Bellman-Ford over each tale's best route. Returns whether any got shorter. The goal
+// is only passed for the claims.
 fn shorten(talk: Talk, goal: Int, edit best: [Route?]) -> Bool {
   proved require are_real(talk, goal, best)
   claim are_real(talk, goal, best)
