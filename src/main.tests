@@ -160,16 +160,28 @@ fn check_visit(seed: Int, moves: [Move]) -> Int {
   half_told
 }
 
-test "what's printed keeps the rules of the spec" (seed: u16, plays: List<Play>) with scenarios {
-  var state = Talk.new(life.generate(seed))
-  _ = state.hear(:murmur)
+// These plays, and then listed words until the visit is over.
+fn random_moves(seed: Int, plays: [Play]) -> List<Move> {
+  var state = Visit.new(life.generate(seed))
+  _ = state.play(:murmur)
   var moves = List<Move>()
-  for at in 0..100 {
-    move = move_for(plays.get(at) else :open_word(u8(at)), state)
-    _ = state.hear(move)
+  while not state.is_over() {
+    move = move_for(plays.get(moves.size) else :open_word(u8.wrap(moves.size)), state.talk)
+    _ = state.play(move)
     moves.push(move)
   }
 
+  moves
+}
+
+test "what's printed keeps the rules of the spec" (seed: u16, plays: List<Play>) with scenarios {
+  with_game(() => { _ = check_visit(seed, random_moves(seed, plays)) })
+}
+
+test "so does a visit of more than a hundred turns" with scenarios {
+  seed = each(11051, 34452)
+  moves = random_moves(seed, [])
+  expect moves.size > 100
   with_game(() => { _ = check_visit(seed, moves) })
 }
 
