@@ -72,6 +72,28 @@ test "notes and help take no time" with scenarios {
   })
 }
 
+// What's printed after each of these lines, with each turn on one line.
+fn answers(seed: Int, lines: [Text]) -> List<Text> {
+  text = run_command("--seed={seed}", input: lines.join("\n")).stdout.words().list().join(" ")
+  text.split_text(" > ").list()[1..].map(turn => copy turn)
+}
+
+test "he doesn't say that there's no way to a subject that he's about to name" with scenarios {
+  with_game(() => {
+    said = answers(42185, ["mm", "wait", "station", "mm"])
+    expect said[3].contains("she married a man from the STATION")
+    expect not said[2].contains("can't get there from here")
+  })
+}
+
+test "he doesn't hint at a story that he has just finished as if it were to come" with scenarios {
+  with_game(() => {
+    said = answers(83810, ["siren", "mm", "padlock", "x", "library"])
+    expect said[2].contains("He's on: CYRIL, 4 of 4 told") and said[4].contains("story of CYRIL")
+    expect not said[4].contains("jumping ahead") and said[4].contains("I've told you")
+  })
+}
+
 // Checks the rules as a listener would, from nothing but the words of each turn. Returns how many
 // passages of each tale were heard.
 fn check_by_ear(keeper: Life, turns: [Str]) -> List<Int> {
