@@ -1,4 +1,5 @@
 import ./helpers { Play, goose, mabel, move_for, small_life }
+import ./visit { Visit }
 
 // What he says to the last of these moves. He has told one passage of the goose before them.
 fn answer(moves: [Move]) -> List<Text> {
@@ -54,4 +55,50 @@ test "a hint about a finished tale says that he has told it" {
   for _ in 0..5 { _ = state.hear(:murmur) }
   expect retort(state, :comes_into(goose, mabel))
     == "I've done the GOOSE, you know. But there's a mention in the story of MABEL."
+}
+
+// Whether a hint means something true to a player who asked for this subject. In a wording, X is
+// that subject and Y is the other one that he names, or else the tale that he's on. A new wording
+// has to be added here, with what it tells the player.
+fn is_true(hint: Str, asked: Int, state: Talk) -> Bool {
+  tales = state.life.tales
+  unasked = hint.replace("The ", "the ").replace(tales[asked].subject(), "X")
+  other = tales.find_where(tale => unasked.contains(tale.word)) else state.current
+  wording = unasked.replace(tales[other].subject(), "Y")
+
+  is_new = state.channels[asked].told == 0
+  is_obstacle = tales[asked].waits_for.has(other) and not state.is_finished(other)
+  hosts = state.tales_where(tale => state.life.guests(tale).has(asked))
+  is_way = hosts.has(other) and [asked, other].all(tale => state.in_the_way(tale) is none)
+  is_way_to_come = is_new and is_way and not state.is_finished(other)
+  match wording {
+    "X? Oh, you'd never follow that until you've heard all about Y." => is_obstacle
+    "X? I couldn't. Not with Y still on my chest." => is_obstacle
+    "X? All in good time. It means nothing without the whole story of Y." => is_obstacle
+    "X? There's a proper order to these things, and Y comes first." => is_obstacle
+    "X? I'm just coming to that, if you'd let me speak." => is_new and is_way
+    "X? You're jumping ahead. That comes into the story of Y." => is_way_to_come
+      and not tales[other].passages[..state.channels[other].told].any(part => part.names.has(asked))
+    "X? I can't get there from here. You'd have to go by way of Y." =>
+      is_way_to_come and hosts == [other]
+    "X? Remind me when I'm on Y." => is_way_to_come
+    "I've done X, you know. But there's a mention in the story of Y." =>
+      state.is_finished(asked) and is_way
+    else => false
+  }
+}
+
+test "every hint is true as he words it" (seed: Int, plays: List<Play>) {
+  var state = Visit.new(life.generate(seed))
+  for at in 0..30 {
+    _ = state.play(
+      if at == 0 { :murmur } else { move_for(plays.get(at) else :open_word(u8(at)), state.talk) }
+    )
+    for asked in 0..state.talk.channels.size {
+      var next = copy state
+      said = next.play(:subject(asked)).reply else continue
+      if said is :swept_away | :on_it(_) { continue }
+      expect is_true(retort(next.talk, said), asked, next.talk)
+    }
+  }
 }
