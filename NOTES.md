@@ -23,8 +23,10 @@
   off, and by one more unless the player murmurs. It empties when he goes back to the story.
 - A burst cuts off the story that he was on, even another flood. A flood lasts until its story ends
   or is cut off.
-- A finished story's word gets a recap, which takes a turn and makes the words in that story work
-  again.
+- A finished story's word, when it's listed, gets a recap, which takes a turn and makes the words in
+  that story work again.
+- A hint gives the last story on a quickest way to a subject, and there may be other ways. If he
+  sends the player back to a finished story for a new subject, he says that he has told it.
 - When a story ends and the player doesn't steer, he prefers a new story, then one that was cut off,
   then a fact, and then a recap. An interruption with nothing cut off sends him the same way. If
   no story is open either, which can happen when he has named only a fact that waits, he carries on.

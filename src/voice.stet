@@ -48,6 +48,8 @@ pub fn retort(talk: Talk, reply: Reply) -> Text {
         + "{tales[tale].subject()}."
     :comes_into(subject, tale) if tale == talk.current =>
       "{capitalized(tales[subject].subject())}? I'm just coming to that, if you'd let me speak."
+    :comes_into(subject, tale) if talk.is_finished(tale) =>
+      came_into(capitalized(tales[subject].subject()), tales[tale].subject())
     :comes_into(subject, tale) =>
       comes_into(talk, capitalized(tales[subject].subject()), tales[tale].subject())
   }
@@ -70,12 +72,17 @@ fn not_before(talk: Talk, subject: Str, obstacle: Str) -> Text {
   ])
 }
 
+// The tale is a quick way to the subject, but seldom the only one, and it may be half told.
 fn comes_into(talk: Talk, subject: Str, tale: Str) -> Text {
   vary(talk, [
-    "{subject}? You're jumping ahead. That comes into the story of {tale}.",
-    "{subject}? I can't get there from here. You'd have to go by way of {tale}.",
+    "{subject}? You do jump about. That comes into the story of {tale}.",
+    "{subject}? You could get me there by way of {tale}.",
     "{subject}? Remind me when I'm on {tale}.",
   ])
+}
+
+fn came_into(subject: Str, tale: Str) -> Text {
+  "{subject}? That came into the story of {tale}. I've told you that one, but get me back on it."
 }
 
 // A dash marks each end at which the passage breaks a sentence.

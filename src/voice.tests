@@ -68,8 +68,8 @@ fn is_true(hint: Str, asked: Int, state: Talk) -> Bool {
 
   is_new = state.channels[asked].told == 0
   is_obstacle = tales[asked].waits_for.has(other) and not state.is_finished(other)
-  hosts = state.tales_where(tale => state.life.guests(tale).has(asked))
-  is_way = hosts.has(other) and [asked, other].all(tale => state.in_the_way(tale) is none)
+  is_way = state.life.guests(other).has(asked)
+    and [asked, other].all(tale => state.in_the_way(tale) is none)
   is_way_to_come = is_new and is_way and not state.is_finished(other)
   match wording {
     "X? Oh, you'd never follow that until you've heard all about Y." => is_obstacle
@@ -77,11 +77,11 @@ fn is_true(hint: Str, asked: Int, state: Talk) -> Bool {
     "X? All in good time. It means nothing without the whole story of Y." => is_obstacle
     "X? There's a proper order to these things, and Y comes first." => is_obstacle
     "X? I'm just coming to that, if you'd let me speak." => is_new and is_way
-    "X? You're jumping ahead. That comes into the story of Y." => is_way_to_come
-      and not tales[other].passages[..state.channels[other].told].any(part => part.names.has(asked))
-    "X? I can't get there from here. You'd have to go by way of Y." =>
-      is_way_to_come and hosts == [other]
+    "X? You do jump about. That comes into the story of Y." => is_way_to_come
+    "X? You could get me there by way of Y." => is_way_to_come
     "X? Remind me when I'm on Y." => is_way_to_come
+    "X? That came into the story of Y. I've told you that one, but get me back on it." =>
+      is_new and is_way and state.is_finished(other)
     "I've done X, you know. But there's a mention in the story of Y." =>
       state.is_finished(asked) and is_way
     else => false
