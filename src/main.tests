@@ -94,6 +94,12 @@ test "he doesn't hint at a story that he has just finished as if it were to come
   })
 }
 
+test "telling him to quit rambling interrupts him, and doesn't end the visit" with scenarios {
+  with_game(() => {
+    expect answers(1, ["mm", "Quit rambling!", "mm"]) == answers(1, ["mm", "Stop rambling!", "mm"])
+  })
+}
+
 // Checks the rules as a listener would, from nothing but the words of each turn. Returns how many
 // passages of each tale were heard.
 fn check_by_ear(keeper: Life, turns: [Str]) -> List<Int> {
