@@ -32,6 +32,7 @@
   no story is open either, which can happen when he has named only a fact that waits, he carries on.
 - Of a whole sentence he catches the first subject, or else the first word. A word that means
   nothing to him still takes a turn.
+- `quit` ends the visit only if it's the one word on its line. "Quit rambling!" is an interruption.
 - The bus leaves 15 minutes after a player who knew the whole life would finish, going to the
   nearest needed story each time. A fact that comes in the last minute counts.
 - After a win, he finishes by letter whatever is still cut off. After a missed bus or `quit`, it

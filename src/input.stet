@@ -12,6 +12,7 @@ const murmurs: List<Text> = [
 
 const interruptions: List<Text> = [
   "WAIT", "NO", "BUT", "STOP", "SORRY", "EXCUSE", "HANG", "HOLD", "AHEM", "HEY", "OI", "INTERRUPT",
+  "QUIT",
 ]
 
 // He only catches one word of a sentence: the first subject in it, or else its first word.
@@ -31,7 +32,7 @@ pub fn understand(line: Str, life: Life) -> Command {
 
   if first == "NOTES" or first == "FORM" { return :notes }
   if first == "HELP" { return :help }
-  if first == "QUIT" { return :quit }
+  if first == "QUIT" and words.size == 1 { return :quit }  // "Quit rambling!" is meant for him.
   if interruptions.has(first) { return :say(:interruption) }
   if murmurs.has(first) or is_hum(first) { return :say(:murmur) }
   :say(:stray(first))
