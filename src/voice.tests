@@ -57,6 +57,11 @@ test "a hint about a finished tale says that he has told it" {
     == "I've done the GOOSE, you know. But there's a mention in the story of MABEL."
 }
 
+test "a word that puzzles him starts his sentence with a capital, in any alphabet" {
+  (word, repeated) = each(("BANANA", "Banana?"), ("ÉCLAIR", "Éclair?"), ("ЧАЙ", "Чай?"))
+  expect retort(Talk.new(small_life()), :puzzled(word)).starts_with(repeated)
+}
+
 // Whether a hint means something true to a player who asked for this subject. In a wording, X is
 // that subject and Y is the other one that he names, or else the tale that he's on. A new wording
 // has to be added here, with what it tells the player.
