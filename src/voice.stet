@@ -163,8 +163,8 @@ fn recap(talk: Talk, at: Int) -> Text {
 pub fn vary(talk: Talk, wordings: [Text]) -> Text { wordings[talk.turns % wordings.size] }
 
 pub fn capitalized(text: Str) -> Text {
-  first = text.first_bytes(1)
-  "{first.upper_ascii()}{text[first.size..]}"
+  first = unicode.first_graphemes(text, 1)
+  "{unicode.upper(first)}{text[first.size..]}"
 }
 
 // Gives "a", "a and b" or "a, b and c".
