@@ -61,6 +61,14 @@ test "no words are offered when he wouldn't hear them" {
   expect shown(brink + [Move.murmur]).contains("Words: no use.")
 }
 
+test "a burst is shown as one, and an ordinary return isn't" {
+  brink = [Move.subject(mabel)] + List.filled(5, Move.stray("X"))
+  burst = shown(brink + [Move.murmur])
+  expect omens.any(omen => burst.starts_with("({omen})")) and burst.contains("GOOSE!")
+  calm = shown(brink[..5] + [Move.subject(goose)])
+  expect not omens.any(omen => calm.contains(omen)) and calm.contains("the GOOSE.")
+}
+
 test "a reply comes before the passage that he carries on with" {
   expect shown([:stray("BANANA")])
     .starts_with("Banana, is it? You do run on, don't you?\n\n—goose part two—\n")

@@ -137,13 +137,18 @@ pub spec fn played(life: Life, moves: [Move]) -> Talk? {
   after_hearing(try played(life, moves[..moves.size - 1]), last)
 }
 
-// These two are only for claims, to which a call that doesn't return gives none.
+// These three are only for claims, to which a call that doesn't return gives none.
 pub fn at_start(life: Life) -> Talk? { Talk.new(life) }
 
 pub fn after_hearing(talk: Talk, move: Move) -> Talk? {
   var next = copy talk
   _ = next.hear(move)
   next
+}
+
+pub fn turn_for(talk: Talk, move: Move) -> Turn? {
+  var next = copy talk
+  next.hear(move)
 }
 
 pub fn Talk.new(take life: Life) -> Talk {

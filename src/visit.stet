@@ -2,7 +2,7 @@
 import ./guide { is_winning }
 import ./life { Life }
 import ./reply { Reply }
-import ./talk { Move, Talk, Turn, after_hearing, has_told_every_fact, is_drained, played }
+import ./talk { Move, Talk, Turn, after_hearing, has_told_every_fact, is_drained, played, turn_for }
 
 // The bus allows this much longer than the guide needs, for the player to learn the way.
 const spare_minutes = 15
@@ -39,8 +39,11 @@ pub fn Visit.play(edit self, move: Move) -> Exchange {
 
   // A turn takes one minute, and the bus doesn't wait.
   claim @talk.turns == old @talk.turns + 1 and @minutes == old @minutes
-  claim after_hearing(old @talk, move) == @talk
   claim terminates
+
+  // He does just what the monologue's rules say, and that's the turn that goes to the screen.
+  claim after_hearing(old @talk, move) == @talk
+  claim turn_for(old @talk, move) == result.turn and result.move == move
 
   was_flooding = @talk.is_flooding
   turn = @talk.hear(move)
