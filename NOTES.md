@@ -5,6 +5,15 @@
   worked, so there's a last bus to catch.
 - SPEC.md doesn't say whether he may go over a finished story at all. Here he may sum one up, as
   long as he says that he has told it.
+- Should it ever be possible to win without steering? The bus allows from 46 to 128 minutes, and
+  murmuring alone wins for 855 of the 100,000 keepers, such as 315. The player who times the bus
+  interrupts floods, which can start more of them. If it heard them out, the longest wait would be
+  97 minutes and 149 would win that way, but many keepers' bus times would change.
+- What should `wait` do when nothing is cut off? Here he drops his story for another, which the help
+  in the game doesn't mention. If no word is listed either, he ignores it and the minute is lost.
+  That's so on the first move for one keeper in six, such as 4. He could at least answer it.
+- Should he catch an interruption anywhere in a sentence? Here only the first word can be one, so
+  "Oh, wait!" is a murmur and "please stop" puzzles him, and neither stops a flood.
 
 ## Rules that must always hold
 1. He never changes the subject out of nowhere. Either he has named the new subject in the story

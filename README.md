@@ -16,7 +16,7 @@ He draws breath in the middle of a sentence, and you type a line. Each turn take
 | a word listed under `Words` | drops his story and turns to that one |
 | any other subject that's in CAPITALS | carries on, but lets slip which story leads there, or which has to be drained first |
 | `mm`, or just Enter | carries on |
-| `wait`, or `!` | goes back to the last story that was cut off |
+| `wait`, or `!` | goes back to the last story that was cut off, or if there's none, turns to a listed word |
 | `notes`, `help` or `quit` | doesn't notice, and no time passes |
 
 Start by asking for one of the things under `Need`. Hear out the stories that stand in its way, cut
@@ -55,7 +55,8 @@ that are printed. None of them rules out a panic.
 - A visit is won just when every fact's story has been told, and over just when it's won or the bus
   has gone. A turn takes one minute, and none is taken after the bus.
 - Making a life, timing the bus and deciding a turn never loop forever.
-- Every visit that starts has moves that get every fact told with 15 minutes to spare.
+- Every visit that starts has moves that get every fact told with 15 minutes to spare. They needn't
+  be the quickest, so this doesn't say that the bus is ever hard to catch.
 
 ## What's checked at run time
 The bus is timed at each start by playing that life through. If a fact couldn't be reached, the game
@@ -63,16 +64,18 @@ would stop with a panic before its first line. It would do the same if you asked
 had no way to it. That neither happens is only tested.
 
 ## What's only tested
-- That every subject can be reached. `slow/every_keeper.sh`, which the gate doesn't run, also starts
-  all 100,000 keepers that the game can pick for itself.
+- That a life has three facts, each with stories in its way, and that every subject can be reached.
+  `slow/every_keeper.sh`, which the gate doesn't run, also starts all 100,000 keepers that the game
+  can pick for itself.
 - That the printed words match his decisions: a passage really names its subjects, a return is
   announced with the words where he stopped, and a recap says that it's one. Whole printed visits
   are checked, both won and lost, with their endings.
 - That the letter after a win has the rest of each half-told story, from the very word, and nothing
   else.
 - That nothing printed gives an answer away early, and the gauges and listed words are true.
-- That his hints are true, `wait` always has somewhere to send him in a flood, murmuring gets every
-  story told in the end, and a full story soon gets its turn among other full ones.
+- That his hints are true as he words them, `wait` always has somewhere to send him in a flood,
+  murmuring gets every story told in the end, and a full story soon gets its turn among other full
+  ones.
 - That a newcomer who follows his hints usually wins, and a player who never steers seldom does.
 - Reading what you type, and the layout.
 
