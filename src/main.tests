@@ -100,6 +100,41 @@ test "telling him to quit rambling interrupts him, and doesn't end the visit" wi
   })
 }
 
+test "he hears wait or stop inside a sentence" with scenarios {
+  with_game(() => {
+    said = answers(7, ["pruitt", "Oh, wait!", "don't STOP"])
+    expect said[1].starts_with("wait What? Yes, quite right, I've wandered. Back to the CREAMERY.")
+    expect said[2].starts_with(
+      "wait All right, all right, there's no need to shout. Back to PRUITT."
+    )
+    expect said == answers(7, ["pruitt", "wait", "wait"])
+  })
+}
+
+test "such a sentence stops a flood" with scenarios {
+  with_game(() => {
+    brink: List<Text> = ["pruitt", "banana", "banana", "banana", "banana", "banana"]
+    said = answers(7, brink + ["do wait", "please stop"])
+    expect said[6].starts_with("wait (His cap lifts slightly") and said[6].contains("in full flood")
+    expect said[7].starts_with("wait What? Yes, quite right, I've wandered. Back to SILAS.")
+    expect said == answers(7, brink + ["wait", "wait"])
+  })
+}
+
+test "a longer word doesn't interrupt him, nor does a late no or sorry" with scenarios {
+  with_game(() => {
+    expect answers(7, ["Oh no!", "I'm so sorry", "you're unstoppable", "still waiting"])
+      == answers(7, ["mm", "mm", "you", "still"])
+  })
+}
+
+test "a subject, help and notes all come before a wait or a stop" with scenarios {
+  with_game(() => {
+    expect answers(7, ["oh wait, Pruitt?", "help me stop him", "notes, wait"])
+      == answers(7, ["pruitt", "help", "notes"])
+  })
+}
+
 // Checks the rules as a listener would, from nothing but the words of each turn. Returns how many
 // passages of each tale were heard.
 fn check_by_ear(keeper: Life, turns: [Str]) -> List<Int> {
