@@ -48,3 +48,32 @@ test "no sentence ends the visit" (picks: List<u8>) {
     expect (meaning("{first}{rest}") is :quit) == (first == "QUIT" and picks.is_empty())
   }
 }
+
+// These are written out, so that a slip in the lists that he goes by shows up here.
+const anywhere: List<Text> = ["wait", "WAIT", "Wait", "stop", "STOP", "sToP"]
+const only_first: List<Text> = ["no", "but", "Sorry", "excuse", "hang", "hold", "ahem", "hey", "oi"]
+const near_misses: List<Text> = ["waiting", "await", "unstoppable", "stops", "stop2", "éwait"]
+const others: List<Text> = ["oh", "mm", "please", "don't", "goose", "notes", "form", "help"]
+
+test "a sentence interrupts him just when it should" (picks: List<u8>) {
+  known = anywhere + only_first + near_misses + others
+  gap = each(" ", ", ", "! ", "-", "—", "\t")
+  for first in known {
+    words = [first] + picks.map(pick => known[Int(pick) % known.size])
+    for size in 1..=min(words.size, 8) {
+      sentence = words[..size]
+      meant = meaning(sentence.join(gap))
+      if sentence.has("goose") {
+        expect meant == :say(:subject(goose))
+      } else if first == "notes" or first == "form" {
+        expect meant == :notes
+      } else if first == "help" {
+        expect meant == :help
+      } else if only_first.has(first) or sentence.any(word => anywhere.has(word)) {
+        expect meant == :say(:interruption)
+      } else {
+        expect meant is :say(:murmur | :stray(_)) and meant == meaning(first)
+      }
+    }
+  }
+}

@@ -284,3 +284,21 @@ test "the visits that are checked have empty, short and long letters" with scena
 
   expect [0, 1, 2, 3].all(size => sizes.has(size))
 }
+
+test "at any point in a visit, a sentence that interrupts does just what wait does" (
+  seed: u16,
+  plays: List<Play>,
+) with scenarios {
+  sentences: List<Text> = ["Oh, wait!", "please stop", "mm, don't STOP now", "Sorry, what?"]
+  start = Talk.new(life.generate(seed))
+  var plain = "", wordy = ""
+  for at, move in random_moves(seed, plays) {
+    line = screen.echo(start, move).replace("> ", "")
+    plain += line
+    wordy += if move is :interruption { "{sentences[at % sentences.size]}\n" } else { line }
+  }
+
+  with_game(() => {
+    expect run_command("--seed={seed}", input: wordy) == run_command("--seed={seed}", input: plain)
+  })
+}
