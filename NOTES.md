@@ -12,8 +12,6 @@
 - What should `wait` do when nothing is cut off? Here he drops his story for another, which the help
   in the game doesn't mention. If no word is listed either, he ignores it and the minute is lost.
   That's so on the first move for one keeper in six, such as 4. He could at least answer it.
-- Should he catch an interruption anywhere in a sentence? Here only the first word can be one, so
-  "Oh, wait!" is a murmur and "please stop" puzzles him, and neither stops a flood.
 
 ## Rules that must always hold
 1. He never changes the subject out of nowhere. Either he has named the new subject in the story
@@ -24,6 +22,7 @@
 5. I get a fact only by hearing its story out, and he won't start that story until the ones in its
    way are drained.
 6. Every visit can be won before the bus goes.
+7. A sentence that counts as an interruption does just what `wait` alone would do.
 
 ## Other rules
 - A life has 21 stories of four passages each. Three hold the facts, and they wait for one, two and
@@ -39,8 +38,10 @@
 - When a story ends and the player doesn't steer, he prefers a new story, then one that was cut off,
   then a fact, and then a recap. An interruption with nothing cut off sends him the same way. If
   no story is open either, which can happen when he has named only a fact that waits, he carries on.
-- Of a whole sentence he catches the first subject, or else the first word. A word that means
-  nothing to him still takes a turn.
+- Of a whole sentence he catches the first subject, or else a `wait` or a `stop`, or else the first
+  word. A word that means nothing to him still takes a turn.
+- A word ends at anything but a letter or a digit. So "Mabel's" names Mabel, and "non-stop"
+  interrupts him.
 - `quit` ends the visit only if it's the one word on its line. "Quit rambling!" is an interruption.
 - The bus leaves 15 minutes after a player who knew the whole life would finish, going to the
   nearest needed story each time. A fact that comes in the last minute counts.

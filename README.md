@@ -19,6 +19,12 @@ He draws breath in the middle of a sentence, and you type a line. Each turn take
 | `wait`, or `!` | goes back to the last story that was cut off, or if there's none, turns to a listed word |
 | `notes`, `help` or `quit` | doesn't notice, and no time passes |
 
+You can type a whole sentence. It's an interruption if `wait` or `stop` is any whole word of it, in
+capitals or not, so `Oh, wait!` counts and `still waiting` doesn't. He can't know what a sentence
+means, so `don't stop` interrupts him too. Other protests, such as `no` and `sorry`, count only as
+the first word. A subject anywhere in the line comes before all of these, and `notes`, `form` or
+`help` as the first word comes next.
+
 Start by asking for one of the things under `Need`. Hear out the stories that stand in its way, cut
 through the others, and watch the gauges. When one is full, that story bursts out whatever you say,
 and then only `wait` will stop it.

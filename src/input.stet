@@ -10,12 +10,13 @@ const murmurs: List<Text> = [
   "WELL", "MURMUR",
 ]
 
+// These interrupt him only as the first word. WAIT and STOP do so anywhere.
 const interruptions: List<Text> = [
-  "WAIT", "NO", "BUT", "STOP", "SORRY", "EXCUSE", "HANG", "HOLD", "AHEM", "HEY", "OI", "INTERRUPT",
-  "QUIT",
+  "NO", "BUT", "SORRY", "EXCUSE", "HANG", "HOLD", "AHEM", "HEY", "OI", "INTERRUPT", "QUIT",
 ]
 
-// He only catches one word of a sentence: the first subject in it, or else its first word.
+// He only catches one word of a sentence: the first subject in it, or else a WAIT or a STOP, or
+// else its first word. A first word that asks for the notes or the help yields only to a subject.
 pub fn understand(line: Str, life: Life) -> Command {
   shouted = unicode.upper(line)
   words = unicode
@@ -33,6 +34,7 @@ pub fn understand(line: Str, life: Life) -> Command {
   if first == "NOTES" or first == "FORM" { return :notes }
   if first == "HELP" { return :help }
   if first == "QUIT" and words.size == 1 { return :quit }  // "Quit rambling!" is meant for him.
+  if words.any(word => word == "WAIT" or word == "STOP") { return :say(:interruption) }
   if interruptions.has(first) { return :say(:interruption) }
   if murmurs.has(first) or is_hum(first) { return :say(:murmur) }
   :say(:stray(first))

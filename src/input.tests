@@ -41,7 +41,9 @@ test "every subject in the stock can be typed, and none hides another move" {
 
 // Quitting can't be undone, so nothing that might be meant for him may do it.
 test "no sentence ends the visit" (picks: List<u8>) {
-  known = murmurs + interruptions + ["QUIT", "NOTES", "FORM", "HELP", "GOOSE", "RAMBLING", "IT"]
+  known = murmurs
+    + interruptions
+    + ["WAIT", "STOP", "QUIT", "NOTES", "FORM", "HELP", "GOOSE", "RAMBLING", "IT"]
   gap = each(" ", ", ", "! ", "-")
   rest = picks.map(pick => "{gap}{known[Int(pick) % known.size]}").join("")
   for first in known {

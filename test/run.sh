@@ -24,3 +24,7 @@ head -c 10000000 /dev/zero | tr '\0' x | "$PROGRAM" --seed 1 > out
 expect_text '2 of 4 told'
 yes 'and so on' | head -n 1000000 | tr '\n' ' ' | "$PROGRAM" --seed 1 > out
 expect_text '2 of 4 told'
+
+# He hears a stop at the very end of such a line.
+{ yes 'and so on' | head -n 1000000 | tr '\n' ' '; echo stop; } | "$PROGRAM" --seed 1 > out
+expect_text '> wait'
