@@ -135,6 +135,49 @@ test "a subject, help and notes all come before a wait or a stop" with scenarios
   })
 }
 
+test "he answers a first wait that leaves him on his story, and it takes a minute" with scenarios {
+  with_game(() => {
+    after_wait = run_command("--seed 4", input: "wait\nwait\n").stdout.cut_text("> wait\n\n").1
+    expect (after_wait else "") == """
+      Wait? There's nothing to go back to, so I'll press on.
+
+      —a man in Goole. Name of Dennis. People came hoping for their late husbands
+      and got Dennis, wondering what colour to do the fence. And you did get
+      caught up in it. MABEL never missed a week, and wept openly when—
+
+        | Bus in 61 min. He's on: OLIVE, 2 of 4 told
+        | Need: SIREN, LOGBOOK, DIPSTICK
+        | Words: MABEL
+      > wait
+
+      There, it's gone. I know I'd mentioned MABEL, so we'll go from there.
+
+      My sister MABEL has not spoken to me for nineteen years. She used to come up
+      on Sundays to do it. It began over which of us was to have the WARDROBE,
+      when I said, quite lightly, that she had—
+
+        | Bus in 60 min. He's on: MABEL, 1 of 4 told
+        | Need: SIREN, LOGBOOK, DIPSTICK
+        | Cut off: [##..........] OLIVE
+        | Words: OLIVE, WARDROBE
+
+      You back away down the path. At the second bend you can still hear him.
+
+
+      """
+  })
+}
+
+test "he answers such an interruption later in a visit too" with scenarios {
+  with_game(() => {
+    said = answers(7, ["mm", "mm", "mm", "mm", "Well, stop there"])
+    expect said[4].starts_with(
+      "wait Wait? There's nothing to go back to, so I'll press on. —ironed."
+    )
+    expect said[4].contains("Bus in 56 min. He's on: STATION, 2 of 4 told")
+  })
+}
+
 // Checks the rules as a listener would, from nothing but the words of each turn. Returns how many
 // passages of each tale were heard.
 fn check_by_ear(keeper: Life, turns: [Str]) -> List<Int> {

@@ -1,5 +1,5 @@
 import sim
-import ./helpers { Play, move_for }
+import ./helpers { Play, goose, life_with_fact, move_for }
 import ./screen
 
 // What's printed for the last turn, if the guide plays and the bus leaves this much later than it
@@ -61,4 +61,16 @@ test "nothing that's printed depends on an answer until its tale is told to the 
       and screen.notes(real) == screen.notes(other)
     expect is_same == (real.talk.channels[secret].told < 4)
   }
+}
+
+test "he says that he's pressing on even if all that he has left is a recap" {
+  // The goose names only the quarry, which waits for Mabel.
+  var small = life_with_fact()
+  small.tales[goose].passages[0].names = [goose]
+  var state = Visit { talk: Talk.new(small), minutes: 60 }
+  for _ in 0..4 { _ = state.play(:murmur) }
+  said = state.play(:interruption)
+  expect screen.exchange(state, said).starts_with(
+    "Wait? There's nothing to go back to, so I'll press on.\n\nI've told you about the GOOSE"
+  )
 }
