@@ -74,6 +74,29 @@ test "a reply comes before the passage that he carries on with" {
     .starts_with("Banana, is it? You do run on, don't you?\n\n—goose part two—\n")
 }
 
+test "interrupted, he either changes story or first says that he's pressing on" (
+  seed: Int,
+  plays: List<Play>,
+) {
+  var state = Visit.new(life.generate(seed))
+  _ = state.play(:murmur)
+  for at in 0..30 {
+    move = move_for(plays.get(at) else :open_word(u8(at)), state.talk)
+    for tried in [move, Move.interruption] {
+      var next = copy state
+      said = next.play(tried)
+      text = exchange(next, said)
+      presses_on = tried is :interruption and next.talk.current == state.talk.current
+      expect text.starts_with("Wait? There's nothing to go back to, so I'll press on.\n\n")
+        == presses_on
+      expect text.count("nothing to go back to") == if presses_on { 1 } else { 0 }
+    }
+
+    _ = state.play(move)
+    if state.is_over() { return }
+  }
+}
+
 // These drain Mabel, and ask about the tuba meanwhile.
 fn draining() -> List<Move> { [:subject(mabel), :subject(tuba), :murmur, :murmur] }
 

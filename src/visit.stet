@@ -45,6 +45,9 @@ pub fn Visit.play(edit self, move: Move) -> Exchange {
   claim after_hearing(old @talk, move) == @talk
   claim turn_for(old @talk, move) == result.turn and result.move == move
 
+  // He ignores nothing but a murmur: any other move changes his story or gets a reply.
+  claim move is :murmur or @talk.current != old @talk.current or result.reply is not none
+
   was_flooding = @talk.is_flooding
   turn = @talk.hear(move)
   said = reply.to(move, turn, @talk, was_flooding)
