@@ -10,8 +10,7 @@
   interrupts floods, which can start more of them. If it heard them out, the longest wait would be
   97 minutes and 149 would win that way, but many keepers' bus times would change.
 - What should `wait` do when nothing is cut off? Here he drops his story for another, which the help
-  in the game doesn't mention. If no word is listed either, he ignores it and the minute is lost.
-  That's so on the first move for one keeper in six, such as 4. He could at least answer it.
+  in the game doesn't mention.
 
 ## Rules that must always hold
 1. He never changes the subject out of nowhere. Either he has named the new subject in the story
@@ -23,6 +22,7 @@
    way are drained.
 6. Every visit can be won before the bus goes.
 7. A sentence that counts as an interruption does just what `wait` alone would do.
+8. When I interrupt him, he either changes story or tells me that he's pressing on, and never both.
 
 ## Other rules
 - A life has 21 stories of four passages each. Three hold the facts, and they wait for one, two and
@@ -38,6 +38,8 @@
 - When a story ends and the player doesn't steer, he prefers a new story, then one that was cut off,
   then a fact, and then a recap. An interruption with nothing cut off sends him the same way. If
   no story is open either, which can happen when he has named only a fact that waits, he carries on.
+- An interruption that leaves him on the same story still takes a minute. He first says "Wait?
+  There's nothing to go back to, so I'll press on.", always in those words, as its own paragraph.
 - Of a whole sentence he catches the first subject, or else a `wait` or a `stop`, or else the first
   word. A word that means nothing to him still takes a turn.
 - A word ends at anything but a letter or a digit. So "Mabel's" names Mabel, and "non-stop"

@@ -16,7 +16,7 @@ He draws breath in the middle of a sentence, and you type a line. Each turn take
 | a word listed under `Words` | drops his story and turns to that one |
 | any other subject that's in CAPITALS | carries on, but lets slip which story leads there, or which has to be drained first |
 | `mm`, or just Enter | carries on |
-| `wait`, or `!` | goes back to the last story that was cut off, or if there's none, turns to a listed word |
+| `wait`, or `!` | goes back to the last story that was cut off, or if there's none, turns to a listed word. With neither, he says that he'll press on |
 | `notes`, `help` or `quit` | doesn't notice, and no time passes |
 
 You can type a whole sentence. It's an interruption if `wait` or `stop` is any whole word of it, in
@@ -56,6 +56,11 @@ that are printed. None of them rules out a panic.
   another if any is open. He prefers a new story, then one that was cut off, then a fact, and then a
   recap.
 
+**When he replies** (src/visit.stet)
+- Every move but a murmur either changes his story or gets a reply.
+- When you interrupt him, he either changes story or replies that he's pressing on, and never both.
+  He gives that reply to no other move, and never while a story is cut off.
+
 **The form and the bus** (src/visit.stet and src/guide.stet)
 - The form has an answer just when its story has been told to the end, and it's that story's answer.
 - A visit is won just when every fact's story has been told, and over just when it's won or the bus
@@ -74,8 +79,8 @@ had no way to it. That neither happens is only tested.
   `slow/every_keeper.sh`, which the gate doesn't run, also starts all 100,000 keepers that the game
   can pick for itself.
 - That the printed words match his decisions: a passage really names its subjects, a return is
-  announced with the words where he stopped, and a recap says that it's one. Whole printed visits
-  are checked, both won and lost, with their endings.
+  announced with the words where he stopped, a recap says that it's one, and "I'll press on" comes
+  first in its turn. Whole printed visits are checked, both won and lost, with their endings.
 - That the letter after a win has the rest of each half-told story, from the very word, and nothing
   else.
 - That nothing printed gives an answer away early, and the gauges and listed words are true.
@@ -83,6 +88,7 @@ had no way to it. That neither happens is only tested.
   murmuring gets every story told in the end, and a full story soon gets its turn among other full
   ones.
 - That a newcomer who follows his hints usually wins, and a player who never steers seldom does.
-- Reading what you type, and the layout.
+- Reading what you type, which includes that a sentence that interrupts does just what `wait` does.
+- The layout.
 
 The anecdotes are plain text in src/tales/, and src/stock.stet says how to write one.

@@ -3,7 +3,8 @@ import ./route
 import ./talk { Move, Talk, Turn }
 
 pub type Reply =
-  | swept_away  // He was in flood, and didn't hear it.
+  | swept_away   // He was in flood, and didn't hear it.
+  | pressing_on  // He was interrupted, but has no other tale to turn to.
   | puzzled(word: Text)
   | on_it(subject: Int)  // It's the tale that he was on.
   | not_before(subject: Int, obstacle: Int)
@@ -13,6 +14,7 @@ pub type Reply =
 pub fn to(move: Move, turn: Turn, talk: Talk, was_flooding: Bool) -> Reply? {
   is_deaf = was_flooding or turn.bridge is :burst
   match move {
+    :interruption if turn.tale == turn.from => :pressing_on
     :murmur | :interruption => none
     :stray(word) => if is_deaf { :swept_away } else { :puzzled(word) }
     :subject(subject) if subject == turn.tale and subject != turn.from => none

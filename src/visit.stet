@@ -2,7 +2,9 @@
 import ./guide { is_winning }
 import ./life { Life }
 import ./reply { Reply }
-import ./talk { Move, Talk, Turn, after_hearing, has_told_every_fact, is_drained, played, turn_for }
+import ./talk {
+  Move, Talk, Turn, after_hearing, has_told_every_fact, is_backed_up, is_drained, played, turn_for,
+}
 
 // The bus allows this much longer than the guide needs, for the player to learn the way.
 const spare_minutes = 15
@@ -47,6 +49,15 @@ pub fn Visit.play(edit self, move: Move) -> Exchange {
 
   // He ignores nothing but a murmur: any other move changes his story or gets a reply.
   claim move is :murmur or @talk.current != old @talk.current or result.reply is not none
+
+  // When he's interrupted, he either changes story or says that he's pressing on, and never both.
+  claim (result.reply is some(:pressing_on))
+    == (move is :interruption and @talk.current == old @talk.current)
+
+  // He never tells the player that there's nothing to go back to when there is.
+  claim if result.reply is some(:pressing_on) {
+    every tale in 0..@talk.channels.size { not is_backed_up(old @talk, tale) }
+  }
 
   was_flooding = @talk.is_flooding
   turn = @talk.hear(move)

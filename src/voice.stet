@@ -37,6 +37,7 @@ pub fn retort(talk: Talk, reply: Reply) -> Text {
   tales = talk.life.tales
   match reply {
     :swept_away => "(Your word is swept away.)"
+    :pressing_on => "Wait? There's nothing to go back to, so I'll press on."
     :puzzled(word) => puzzled(talk, capitalized(unicode.lower(word)))
     :on_it(subject) if subject == talk.current =>
       "Yes, {tales[subject].subject()}, that's what I'm telling you."
