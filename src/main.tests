@@ -178,6 +178,15 @@ test "he answers such an interruption later in a visit too" with scenarios {
   })
 }
 
+test "the help gives both things that wait does, on arrival and when asked" with scenarios {
+  entry = "\n  wait         An interruption. He goes back to the last story cut off.\n"
+    + "               If there's none, he changes the subject if he can.\n"
+  with_game(() => {
+    expect run_command("--seed 7").stdout.count(entry) == 1
+    expect run_command("--seed 7", input: "help\n").stdout.count(entry) == 2
+  })
+}
+
 // Checks the rules as a listener would, from nothing but the words of each turn. Returns how many
 // passages of each tale were heard.
 fn check_by_ear(keeper: Life, turns: [Str]) -> List<Int> {
