@@ -97,6 +97,26 @@ test "interrupted, he either changes story or first says that he's pressing on" 
   }
 }
 
+test "the help warns of every way that a story gets cut off" (seed: Int, plays: List<Play>) {
+  var state = Talk.new(life.generate(seed))
+  _ = state.hear(:murmur)
+  for at in 0..30 {
+    move = move_for(plays.get(at) else :open_word(u8(at)), state)
+    had_cut_off = not state.tales_where(tale => state.is_cut_off(tale)).is_empty()
+    turn = state.hear(move)
+    if not state.is_cut_off(turn.from) { continue }
+    warning = match move {
+      _ if turn.bridge is :burst => "When its gauge is full it bursts out"
+      :subject(_) => "He turns to it if it's listed under Words."
+      :interruption if had_cut_off => "He goes back to the last story cut off."
+      :interruption => "If there's none, he changes the subject if he can."
+      :murmur | :stray(_) => panic("the help gives no warning for this move")
+    }
+
+    expect help.contains(warning)
+  }
+}
+
 // These drain Mabel, and ask about the tuba meanwhile.
 fn draining() -> List<Move> { [:subject(mabel), :subject(tuba), :murmur, :murmur] }
 
