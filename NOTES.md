@@ -9,8 +9,6 @@
   murmuring alone wins for 855 of the 100,000 keepers, such as 315. The player who times the bus
   interrupts floods, which can start more of them. If it heard them out, the longest wait would be
   97 minutes and 149 would win that way, but many keepers' bus times would change.
-- What should `wait` do when nothing is cut off? Here he drops his story for another, which the help
-  in the game doesn't mention.
 
 ## Rules that must always hold
 1. He never changes the subject out of nowhere. Either he has named the new subject in the story

@@ -89,6 +89,6 @@ had no way to it. That neither happens is only tested.
   ones.
 - That a newcomer who follows his hints usually wins, and a player who never steers seldom does.
 - Reading what you type, which includes that a sentence that interrupts does just what `wait` does.
-- The layout.
+- That the help warns of every way that a story gets cut off, and the layout.
 
 The anecdotes are plain text in src/tales/, and src/stock.stet says how to write one.

@@ -13,6 +13,7 @@ pub const help: Text = """
                  If it isn't, he lets slip how to get there.
     mm           A murmur, or just Enter. He carries on.
     wait         An interruption. He goes back to the last story cut off.
+                 If there's none, he changes the subject if he can.
   A story that's cut off builds up pressure, faster if you speak than murmur.
   When its gauge is full it bursts out, and then only "wait" will stop it.
   Each turn takes a minute. These take no time: notes, help, quit.
