@@ -1,14 +1,7 @@
 # Notes
 
 ## Open questions
-- SPEC.md doesn't say whether the player can lose. Steering would be pointless if waiting always
-  worked, so there's a last bus to catch.
-- SPEC.md doesn't say whether he may go over a finished story at all. Here he may sum one up, as
-  long as he says that he has told it.
-- Should it ever be possible to win without steering? The bus allows from 46 to 128 minutes, and
-  murmuring alone wins for 855 of the 100,000 keepers, such as 315. The player who times the bus
-  interrupts floods, which can start more of them. If it heard them out, the longest wait would be
-  97 minutes and 149 would win that way, but many keepers' bus times would change.
+None.
 
 ## Rules that must always hold
 1. He never changes the subject out of nowhere. Either he has named the new subject in the story
@@ -29,6 +22,7 @@
   off, and by one more unless the player murmurs. It empties when he goes back to the story.
 - A burst cuts off the story that he was on, even another flood. A flood lasts until its story ends
   or is cut off.
+- He may sum up a finished story, as long as he says that he has told it.
 - A finished story's word, when it's listed, gets a recap, which takes a turn and makes the words in
   that story work again.
 - A hint gives the last story on a quickest way to a subject, and there may be other ways. If he
@@ -43,8 +37,11 @@
 - A word ends at anything but a letter or a digit. So "Mabel's" names Mabel, and "non-stop"
   interrupts him.
 - `quit` ends the visit only if it's the one word on its line. "Quit rambling!" is an interruption.
+- The player can lose, by missing the last bus.
 - The bus leaves 15 minutes after a player who knew the whole life would finish, going to the
   nearest needed story each time. A fact that comes in the last minute counts.
+- Each keeper's bus time, from 46 to 128 minutes, is to stay as it is, though murmuring alone wins
+  for 855 of the 100,000 keepers, such as 315.
 - After a win, he finishes by letter whatever is still cut off. After a missed bus or `quit`, it
   stays untold.
 - The end of the input is the same as `quit`. Winning, losing and quitting all exit with 0.
