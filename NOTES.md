@@ -14,6 +14,15 @@ None.
 6. Every visit can be won before the bus goes.
 7. A sentence that counts as an interruption does just what `wait` alone would do.
 8. When I interrupt him, he either changes story or tells me that he's pressing on, and never both.
+9. However often I step out and come back, each move gets just the turn that it would have got had I
+   stayed.
+10. A winter makes him forget nothing, and skip nothing.
+11. Every spring can be won before its bus goes.
+12. Every turn and every winter is in the diary before it's printed. A kill loses no printed turn,
+    and never leaves the diary damaged.
+13. A diary shows no answer or passage that he hasn't told. An edited one is either refused or is a
+    visit that could really have been played.
+14. A diary that's refused or won is left untouched. Without `--diary`, no file is touched.
 
 ## Other rules
 - A life has 21 stories of four passages each. Three hold the facts, and they wait for one, two and
@@ -37,13 +46,22 @@ None.
 - A word ends at anything but a letter or a digit. So "Mabel's" names Mabel, and "non-stop"
   interrupts him.
 - `quit` ends the visit only if it's the one word on its line. "Quit rambling!" is an interruption.
-- The player can lose, by missing the last bus.
+- The player can lose, by missing the last bus. With a diary, that ends with `TO BE CONTINUED`, and
+  the next run begins the spring. Any number of buses may be missed.
+- A winter adds 12 to each story that's cut off, even past a full gauge, so the fullest still bursts
+  first. It isn't a turn, and changes nothing else but the bus.
 - The bus leaves 15 minutes after a player who knew the whole life would finish, going to the
-  nearest needed story each time. A fact that comes in the last minute counts.
-- Each keeper's bus time, from 46 to 128 minutes, is to stay as it is, though murmuring alone wins
+  nearest needed story each time. A fact that comes in the last minute counts. A spring's bus is
+  timed in the same way, from where he stands once the winter has filled the gauges.
+- Each keeper's first bus time, from 46 to 128 minutes, is to stay as it is, though murmuring alone wins
   for 855 of the 100,000 keepers, such as 315.
 - After a win, he finishes by letter whatever is still cut off. After a missed bus or `quit`, it
-  stays untold.
+  stays untold, unless a diary keeps it for the next run.
+- A win after one or more winters says how many it took.
+- A run on a diary that's won prints only the title, the form and `THE END`, and reads no moves.
 - The end of the input is the same as `quit`. Winning, losing and quitting all exit with 0.
+- A diary is refused if it can't be read whole, if `--seed` names another keeper, or if it can't be
+  made. That prints nothing on standard output, names the file on standard error, and exits with 1.
+  A later write that fails stops the game in the same way.
 - If the input isn't a terminal, each move is printed as he understood it, so that the output reads
   as a transcript.
