@@ -2,27 +2,28 @@
 // is why every visit can be won.
 part proofs/guide
 
-import ./life { Life }
 import ./route { Route, can_start_at, leads_to, turns_until }
 import ./talk { Move, Talk, Turn, has_told_every_fact, is_clear, is_drained, played }
 
-// Whether these moves get every fact told, when the first is the murmur that the game plays itself.
-pub spec fn is_winning(life: Life, moves: [Move]) -> Bool {
-  (moves.size == 0 or moves[0] is :murmur)
-    and played(life, moves) is some(end)
+// Whether these moves get every fact told. If he hasn't spoken yet, the first has to be the murmur
+// that the game plays itself.
+pub spec fn is_winning(start: Talk, moves: [Move]) -> Bool {
+  (start.turns > 0 or moves.size == 0 or moves[0] is :murmur)
+    and played(start, moves) is some(end)
     and has_told_every_fact(end)
 }
 
-// The moves of a winning visit, starting with the murmur that stands for his opening.
-pub fn winning_moves(life: Life) -> List<Move> {
+// The moves that win from here. At the start of a visit, a murmur stands for his opening.
+pub fn winning_moves(start: Talk) -> List<Move> {
   claim terminates
-  claim is_winning(life, result)
+  claim is_winning(start, result)
 
-  var talk = Talk.new(life)
+  var talk = copy start
   var moves = List<Move>()
   while next_move(talk) is some(move) {
-    invariant played(life, moves) == talk
-    invariant talk.turns == moves.size and (moves.size == 0 or moves[0] is :murmur)
+    invariant played(start, moves) == talk
+    invariant talk.turns == start.turns + moves.size
+    invariant start.turns > 0 or moves.size == 0 or moves[0] is :murmur
 
     // Each turn tells a passage, or gets past the opening or a flood, or else is a recap that
     // brings him nearer to a tale that's wanted.

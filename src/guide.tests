@@ -1,3 +1,5 @@
+import ./helpers { Play, move_for }
+import ./life
 import ./visit { Visit }
 
 // A player who goes only by what's on the screen. It asks after each fact, follows his hints back
@@ -52,8 +54,26 @@ fn wins(player: fn(Visit) -> Move) -> Int {
 
 test "the guide's moves win with time to spare" (seed: Int) {
   var state = Visit.new(life.generate(seed))
-  for move in winning_moves(state.talk.life) { _ = state.play(move) }
+  for move in winning_moves(state.talk) { _ = state.play(move) }
   expect state.is_won() and state.minutes_left() == 15
+}
+
+test "the guide wins from wherever a player has left him" (
+  seed: Int,
+  plays: List<Play>,
+  turns: u8,
+) {
+  var state = Talk.new(life.generate(seed))
+  _ = state.hear(:murmur)
+  for at in 0..Int(turns) {
+    _ = state.hear(move_for(plays.get(at) else :open_word(u8(at)), state))
+  }
+
+  moves = winning_moves(state)
+  for move in moves { _ = state.hear(move) }
+  for at, tale in state.life.tales {
+    if tale.fact is not none { expect state.is_finished(at) }
+  }
 }
 
 test "a newcomer who follows his hints usually wins, but not always" {

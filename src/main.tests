@@ -55,7 +55,7 @@ fn transcript(seed: Int, moves: [Move]) -> Text {
 test "typing the guide's moves fills in the form" (seed: u16) with scenarios {
   keeper = life.generate(seed)
   with_game(() => {
-    text = transcript(seed, guide.winning_moves(keeper)[1..] + [Move.murmur])
+    text = transcript(seed, guide.winning_moves(Talk.new(keeper))[1..] + [Move.murmur])
     expect text.contains("You catch the bus with 15 minutes to spare.")
       and text.ends_with("THE END")
     for fact in keeper.tales.filter_map(tale => tale.fact) {
@@ -327,7 +327,7 @@ test "the visits that are checked have empty, short and long letters" with scena
   with_game(() => {
     for seed in 0..30 {
       // A late detour leaves more cut off at the end than an early one.
-      late = guide.winning_moves(life.generate(seed)).size - 2 - seed % 10
+      late = guide.winning_moves(Talk.new(life.generate(seed))).size - 2 - seed % 10
       for start in [seed, late] {
         sizes.add(check_visit(seed, guided_moves(seed, start, detour)))
       }

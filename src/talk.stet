@@ -132,9 +132,9 @@ pub spec fn has_told_every_fact(talk: Talk) -> Bool {
 }
 
 // Where the monologue stands after these moves.
-pub spec fn played(life: Life, moves: [Move]) -> Talk? {
-  last = moves.last() else return at_start(life)
-  after_hearing(try played(life, moves[..moves.size - 1]), last)
+pub spec fn played(start: Talk, moves: [Move]) -> Talk? {
+  last = moves.last() else return start
+  after_hearing(try played(start, moves[..moves.size - 1]), last)
 }
 
 // These three are only for claims, to which a call that doesn't return gives none.

@@ -3,7 +3,8 @@ import ./guide { is_winning }
 import ./life { Life }
 import ./reply { Reply }
 import ./talk {
-  Move, Talk, Turn, after_hearing, has_told_every_fact, is_backed_up, is_drained, played, turn_for,
+  Move, Talk, Turn, after_hearing, at_start, has_told_every_fact, is_backed_up, is_drained,
+  turn_for,
 }
 
 // The bus allows this much longer than the guide needs, for the player to learn the way.
@@ -24,16 +25,18 @@ pub fn Visit.new(take life: Life) -> Visit {
   claim result.talk.life == life and result.talk.turns == 0 and result.minutes >= 15
 
   // It can be won with fifteen minutes to spare.
-  claim played(life, []) == result.talk
+  claim at_start(life) == result.talk
   claim any moves: List<Move> {
-    is_winning(life, moves) and moves.size + 15 == result.minutes
+    is_winning(result.talk, moves) and moves.size + 15 == result.minutes
   }
 
   claim terminates
 
-  minutes = guide.winning_moves(life).size + spare_minutes
-  Visit { talk: Talk.new(life), minutes }
+  start = Talk.new(life)
+  Visit { talk: start, minutes: bus_time(start) }
 }
+
+fn bus_time(from: Talk) -> Int { from.turns + guide.winning_moves(from).size + spare_minutes }
 
 pub fn Visit.play(edit self, move: Move) -> Exchange {
   // Nothing can be said, and so nothing won, once the bus has gone.

@@ -6,7 +6,7 @@ import ./screen
 // needs.
 fn ending(seed: Int, spare: Int) -> Text {
   keeper = life.generate(seed)
-  moves = guide.winning_moves(keeper)
+  moves = guide.winning_moves(Talk.new(keeper))
   var state = Visit { talk: Talk.new(keeper), minutes: moves.size + spare }
   var text = ""
   for move in moves {
@@ -45,7 +45,7 @@ test "nothing that's printed depends on an answer until its tale is told to the 
   expect screen.arrival(real, seed) == screen.arrival(other, seed)
 
   // The guide's moves come first for a while, so that the plays can start close to a fact.
-  guided = guide.winning_moves(keeper)
+  guided = guide.winning_moves(Talk.new(keeper))
   lead = guided.size - Sim.below(guided.size)
   while not real.is_over() {
     at = real.talk.turns
