@@ -131,6 +131,20 @@ pub spec fn has_told_every_fact(talk: Talk) -> Bool {
   }
 }
 
+// He has forgotten nothing and skipped nothing, and any flood is as it was.
+pub spec fn differs_only_in_pressure(before: Talk, after: Talk) -> Bool {
+  after.life == before.life
+    and after.current == before.current
+    and after.turns == before.turns
+    and after.is_flooding == before.is_flooding
+    and after.heard == before.heard
+    and every tale, channel in after.channels {
+      channel.told == before.channels[tale].told
+        and channel.cuts == before.channels[tale].cuts
+        and channel.last_turn == before.channels[tale].last_turn
+    }
+}
+
 // Where the monologue stands after these moves.
 pub spec fn played(start: Talk, moves: [Move]) -> Talk? {
   last = moves.last() else return start
@@ -348,6 +362,24 @@ pub fn Talk.hear(edit self, move: Move) -> Turn {
   }
 
   turn
+}
+
+// A gauge isn't capped here, so that the tale that was fullest still bursts first.
+pub fn Talk.pass_winter(edit self) {
+  // Whatever is cut off gains 12, which leaves it full.
+  claim every each in 0..@channels.size {
+    @channels[each].pressure
+      == (old @channels)[each].pressure + if is_backed_up(old self, each) { 12 } else { 0 }
+  }
+
+  claim every each in 0..@channels.size { is_full(self, each) == is_backed_up(old self, each) }
+  claim differs_only_in_pressure(old self, self)
+
+  for tale in 0..@channels.size {
+    if tale != @current and 0 < @channels[tale].told < @life.tales[tale].passages.size {
+      @channels[tale].pressure += bursting_point
+    }
+  }
 }
 
 // A tale fills faster each time that it's cut off, and whenever the player does more than murmur.

@@ -126,3 +126,17 @@ test "an interruption stops any flood, wherever the tale broke off" (seed: Int, 
     }
   }
 }
+
+test "a winter adds 12 to what's cut off, and the fullest still bursts first" {
+  var talk = after([:subject(mabel), :subject(quarry), :subject(goose), :subject(quarry)])
+  expect talk.channels.map(channel => channel.pressure) == [3, 6, 0, 0]
+  talk.pass_winter()
+  expect talk.channels.map(channel => channel.pressure) == [15, 18, 0, 0]
+  expect talk.hear(:murmur) == Turn { from: quarry, tale: mabel, bridge: :burst, passage: 1 }
+}
+
+test "a flood lasts through a winter" {
+  var talk = after(to_the_brink() + [Move.murmur])
+  talk.pass_winter()
+  expect talk.is_flooding and talk.current == goose and talk.channels[goose].pressure == 0
+}

@@ -3,8 +3,8 @@ import ./guide { is_winning }
 import ./life { Life }
 import ./reply { Reply }
 import ./talk {
-  Move, Talk, Turn, after_hearing, at_start, has_told_every_fact, is_backed_up, is_drained,
-  turn_for,
+  Move, Talk, Turn, after_hearing, at_start, differs_only_in_pressure, has_told_every_fact,
+  is_backed_up, is_drained, turn_for,
 }
 
 // The bus allows this much longer than the guide needs, for the player to learn the way.
@@ -13,7 +13,8 @@ const spare_minutes = 15
 // The player's notes hold his latest hint about each subject, and nothing that he hasn't said.
 pub type Visit {
   pub readonly talk: Talk,
-  pub readonly minutes: Int,  // from the player's arrival to the bus. A turn takes one.
+  pub readonly minutes: Int,  // from the player's arrival to the next bus. A turn takes one.
+  pub readonly winters: Size = 0,  // how many the player has spent in the spare room
   pub readonly obstacles: Map<Int, Int> = Map(),  // the tale that has to be finished first
   pub readonly leads: Map<Int, Int> = Map(),  // a tale that names the subject
 }
@@ -43,7 +44,7 @@ pub fn Visit.play(edit self, move: Move) -> Exchange {
   proved require @talk.turns < @minutes
 
   // A turn takes one minute, and the bus doesn't wait.
-  claim @talk.turns == old @talk.turns + 1 and @minutes == old @minutes
+  claim @talk.turns == old @talk.turns + 1 and @minutes == old @minutes and @winters == old @winters
   claim terminates
 
   // He does just what the monologue's rules say, and that's the turn that goes to the screen.
@@ -68,6 +69,32 @@ pub fn Visit.play(edit self, move: Move) -> Exchange {
   if said is some(:not_before(subject, obstacle)) { @obstacles[subject] = obstacle }
   if said is some(:comes_into(subject, tale)) { @leads[subject] = tale }
   Exchange { move, reply: said, turn }
+}
+
+// The player stays on after a missed bus, until the spring.
+pub fn Visit.pass_winter(edit self) {
+  proved require @talk.turns >= @minutes and not has_told_every_fact(@talk)
+
+  claim @winters == old @winters + 1
+  claim terminates
+
+  // Whatever is cut off gains 12, and all else is as the player left it.
+  claim every tale, channel in @talk.channels {
+    channel.pressure
+      == (old @talk).channels[tale].pressure + if is_backed_up(old @talk, tale) { 12 } else { 0 }
+  }
+
+  claim differs_only_in_pressure(old @talk, @talk)
+  claim identical(@obstacles, old @obstacles) and identical(@leads, old @leads)
+
+  // The spring can be won with fifteen minutes to spare, full gauges and all.
+  claim any moves: List<Move> {
+    is_winning(@talk, moves) and @talk.turns + moves.size + 15 == @minutes
+  }
+
+  @talk.pass_winter()
+  @minutes = bus_time(@talk)
+  @winters += 1
 }
 
 // The tales whose facts the player came for.
@@ -115,4 +142,10 @@ pub fn Visit.is_over(self) -> Bool {
   claim result == (has_told_every_fact(@talk) or @talk.turns >= @minutes)
 
   @is_won() or @minutes_left() <= 0
+}
+
+pub fn Visit.has_missed_bus(self) -> Bool {
+  claim result == (@talk.turns >= @minutes and not has_told_every_fact(@talk))
+
+  @is_over() and not @is_won()
 }

@@ -74,3 +74,31 @@ test "he says that he's pressing on even if all that he has left is a recap" {
     "Wait? There's nothing to go back to, so I'll press on.\n\nI've told you about the GOOSE"
   )
 }
+
+test "a winter changes only the gauges and the bus, and each spring can be won" (
+  seed: Int,
+  plays: List<Play>,
+) {
+  var state = Visit.new(life.generate(seed))
+  _ = state.play(:murmur)
+  for winters in 1..=3 {
+    while not state.is_over() {
+      at = state.talk.turns
+      _ = state.play(move_for(plays.get(at - 1) else :open_word(u8.wrap(at)), state.talk))
+    }
+
+    if state.is_won() { return }
+    autumn = copy state
+    state.pass_winter()
+    expect state.winters == winters and screen.notes(state) == screen.notes(autumn)
+    for tale, channel in autumn.talk.channels {
+      gain = if autumn.talk.is_cut_off(tale) { 12 } else { 0 }
+      expect state.talk.channels[tale]
+        == talk.Channel { ..channel, pressure: channel.pressure + gain }
+    }
+
+    var guided = copy state
+    for move in guide.winning_moves(state.talk) { _ = guided.play(move) }
+    expect guided.is_won() and guided.minutes_left() == 15
+  }
+}
