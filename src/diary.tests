@@ -1,0 +1,83 @@
+import ./guide
+import ./helpers { Play, move_for }
+
+// His opening, and then these moves.
+fn after(seed: Int, moves: [Move]) -> Diary {
+  var diary = Diary.new(seed)
+  for move in [Move.murmur] + moves { _ = diary.play(move) }
+  diary
+}
+
+fn reread(seed: Int, entries: [Entry]) -> Diary? {
+  decode(json.encode(SavedDiary { keeper: seed, entries }))
+}
+
+// A Talk can't be compared whole, since it has a field that's only for proofs.
+fn is_same(found: Diary?, written: Diary) -> Bool {
+  diary = found else return false
+  (a, b) = (diary.visit, written.visit)
+  (diary.seed, diary.entries) == (written.seed, written.entries)
+    and (a.minutes, a.winters, a.obstacles, a.leads) == (b.minutes, b.winters, b.obstacles, b.leads)
+    and (a.talk.life, a.talk.channels) == (b.talk.life, b.talk.channels)
+    and (a.talk.current, a.talk.turns) == (b.talk.current, b.talk.turns)
+    and a.talk.is_flooding == b.talk.is_flooding
+}
+
+test "a diary of this version can always be read" {
+  written = `{"keeper":7,"entries":["murmur",{"subject":2},"stray","interruption"]}`
+  diary = after(7, [:subject(2), :stray("BANANA"), :interruption])
+  expect diary.encode() == written and is_same(decode(written), diary)
+}
+
+test "a diary reads back as the visit that wrote it" (seed: Int, plays: List<Play>, turns: u8) {
+  var diary = after(seed, [])
+  for at in 0..Int(turns) {
+    if diary.visit.is_won() { break }
+    if diary.visit.is_over() {
+      diary.pass_winter()
+    } else {
+      _ = diary.play(move_for(plays.get(at) else :open_word(u8(at)), diary.visit.talk))
+    }
+  }
+
+  expect is_same(decode(diary.encode()), diary)
+}
+
+test "a diary that's cut short anywhere is refused" {
+  whole = after(7, [:subject(12), :stray("X"), :murmur]).encode()
+  for size in 0..whole.size { expect decode(whole[..size]) is none }
+}
+
+test "so is some other file" {
+  other = each("eggs\n", `{}`, `{"keeper":7}`, `{"keeper":7,"entries":["murmur"],"minutes":999}`)
+  expect decode(other) is none
+}
+
+test "a diary has to begin with his opening" {
+  expect reread(7, []) is none
+  expect reread(7, [each(Entry.interruption, :stray, :subject(0), :winter)]) is none
+}
+
+test "a diary can't name a subject that isn't in his life" {
+  expect reread(7, [:murmur, :subject(each(0, 20))]) is not none
+  expect reread(7, [:murmur, :subject(each(-1, 21))]) is none
+}
+
+test "a winter comes once, just after a missed bus, and no move comes before it" {
+  missed = List.filled(Diary.new(7).visit.minutes, Entry.murmur)
+  expect reread(7, missed) is not none
+  expect reread(7, missed + [Entry.winter, :murmur]) is not none
+  expect reread(7, missed + [each(Entry.murmur, :interruption, :stray, :subject(0))]) is none
+  expect reread(7, missed + [Entry.winter, :winter]) is none
+  expect reread(7, missed[1..] + [Entry.winter]) is none
+}
+
+test "nothing comes after a win" {
+  won = after(7, guide.winning_moves(after(7, []).visit.talk))
+  expect won.visit.is_won() and is_same(reread(7, won.entries), won)
+  expect reread(7, won.entries + [each(Entry.murmur, :subject(0), :winter)]) is none
+}
+
+test "a diary doesn't keep a word that the player guessed" {
+  expect after(68, [:stray("7314")]).encode() == after(68, [:stray("BANANA")]).encode()
+}
