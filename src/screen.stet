@@ -28,9 +28,11 @@ const omens: List<Text> = [
   "A thin whistle comes from somewhere behind his moustache.",
 ]
 
+fn title(seed: Int) -> Text { "THE DAM KEEPER TALKS (keeper {seed})\n\n" }
+
 pub fn arrival(visit: Visit, seed: Int) -> Text {
   life = visit.talk.life
-  "THE DAM KEEPER TALKS (keeper {seed})\n\n"
+  title(seed)
     + paragraph(
       "The Water Board has sent you up to {life.dam} Dam. Mr {life.keeper}, the keeper, has had no "
         + "visitor for months. He has the door open before you can knock, and he seems to have "
@@ -40,15 +42,43 @@ pub fn arrival(visit: Visit, seed: Int) -> Text {
     + "{form(visit)}\n{help}\n"
 }
 
-pub fn exchange(visit: Visit, said: Exchange) -> Text {
+pub fn coming_back(visit: Visit, seed: Int) -> Text {
+  title(seed) + paragraph("You come back in. He hasn't moved.") + reminder(visit)
+}
+
+pub fn spring(visit: Visit, seed: Int) -> Text {
+  title(seed)
+    + paragraph("You hide in the spare room until spring. He has kept the place.")
+    + reminder(visit)
+}
+
+// All that the player needs to take a visit up again.
+fn reminder(visit: Visit) -> Text {
+  current = visit.talk.current
+  var text = "{notes(visit)}\n"
+  if not visit.talk.is_finished(current) {
+    quote = voice.last_words(visit.talk.life.tales[current], visit.talk.channels[current].told)
+    text += paragraph("He'd got as far as {quote}")
+  }
+
+  text + status_lines(visit)
+}
+
+pub fn already_won(visit: Visit, seed: Int) -> Text { "{title(seed)}{form(visit)}\nTHE END\n" }
+
+pub fn exchange(visit: Visit, said: Exchange, has_diary: Bool = false) -> Text {
   var text = ""
   if said.reply is some(reply) { text += paragraph(voice.retort(visit.talk, reply)) }
   if said.turn.bridge is :burst { text += paragraph("({voice.vary(visit.talk, omens)})") }
   for speech in voice.speak(visit.talk, said.move, said.turn) { text += paragraph(speech) }
   if said.turn.passage is not none { text += progress(visit, said.turn.tale) }
   if visit.is_won() { return text + victory(visit) }
-  if visit.is_over() { return text + missed_bus(visit) }
-  text + position(visit) + status("Need", needs(visit)) + gauges(visit.talk) + words(visit.talk)
+  if visit.is_over() { return text + missed_bus(visit, has_diary) }
+  text + status_lines(visit)
+}
+
+fn status_lines(visit: Visit) -> Text {
+  position(visit) + status("Need", needs(visit)) + gauges(visit.talk) + words(visit.talk)
 }
 
 // What the player gains if that was the tale's last passage.
@@ -76,8 +106,14 @@ fn victory(visit: Visit) -> Text {
     + paragraph("\"Well,\" he says. \"It's been lovely hearing all your news.\"")
     + "{form(visit)}\n"
     + paragraph("You catch the bus {margin}.")
+    + time_taken(visit.winters)
     + postscript(visit.talk)
     + "THE END\n"
+}
+
+fn time_taken(winters: Int) -> Text {
+  if winters == 0 { return "" }
+  paragraph("It has only taken you {winters} {if winters == 1 { "winter" } else { "winters" }}.")
 }
 
 // What's still cut off has to come out somehow.
@@ -95,13 +131,14 @@ fn postscript(talk: Talk) -> Text {
   text
 }
 
-fn missed_bus(visit: Visit) -> Text {
+fn missed_bus(visit: Visit, has_diary: Bool) -> Text {
   paragraph("Far below, the last bus changes gear and goes away down the valley.")
     + paragraph(
       "\"Was that yours?\" says Mr {visit.talk.life.keeper}. \"Never mind, there's another in the "
         + "spring. I've aired the bed. Now we can have a proper talk.\""
     )
-    + "{form(visit)}\nTHE END\n"
+    + "{form(visit)}\n"
+    + if has_diary { "TO BE CONTINUED\n" } else { "THE END\n" }
 }
 
 pub fn notes(visit: Visit) -> Text {
@@ -140,6 +177,8 @@ fn needs(visit: Visit) -> Text {
 pub fn walking_out() -> Text {
   paragraph("You back away down the path. At the second bend you can still hear him.")
 }
+
+pub fn stepping_out() -> Text { paragraph("You step out for some air. He holds his breath.") }
 
 // Stands in for the player's typing, in a transcript.
 pub fn echo(talk: Talk, move: Move) -> Text {

@@ -1,3 +1,4 @@
+import ./guide
 import ./helpers { Play, goose, mabel, move_for, quarry, small_life, tuba }
 import ./life { Life }
 import ./stock { Fact }
@@ -194,4 +195,58 @@ test "a first passage that names only a fact offers no words" {
   var state = Visit.new(small)
   said = state.play(:murmur)
   expect exchange(state, said).ends_with("Words: none yet\n")
+}
+
+test "coming back shows the notes, where he had got to and the status" {
+  expect coming_back(played([:subject(mabel), :murmur]).0, 3) == """
+    THE DAM KEEPER TALKS (keeper 3)
+
+    You come back in. He hasn't moved.
+
+      1. What key is the TUBA in?  ________
+
+    He'd got as far as "...mabel part two"
+
+      | Bus in 22 min. He's on: MABEL, 2 of 4 told
+      | Need: TUBA
+      | Cut off: [###.........] GOOSE
+      | Words: GOOSE, QUARRY
+
+    """
+}
+
+test "it doesn't say where he had got to in a story that's finished" {
+  expect coming_back(played([:murmur, :murmur, :murmur]).0, 3)
+    .contains("  Drained: GOOSE.\n\n  | Bus in")
+}
+
+// Plays until the visit is over, and returns what's printed for the last turn, with a diary.
+fn last_screen(edit state: Visit, player: fn(Talk) -> Move) -> Text {
+  var text = ""
+  while not state.is_over() {
+    said = state.play(player(state.talk))
+    text = exchange(state, said, has_diary: true)
+  }
+
+  text
+}
+
+test "with a diary a missed bus is to be continued, and a win counts the winters" {
+  (winters, count) = each(
+    (0, ""),
+    (1, "It has only taken you 1 winter.\n\n"),
+    (2, "It has only taken you 2 winters.\n\n"),
+  )
+  var state = Visit.new(tuba_life())
+  for _ in 0..winters {
+    // He's kept off the quarry, which is the only way to the tuba.
+    missed =
+      last_screen(edit state, now => :subject(if now.current == goose { mabel } else { goose }))
+    expect missed.ends_with("________\n\nTO BE CONTINUED\n")
+    state.pass_winter()
+  }
+
+  won = last_screen(edit state, now => guide.next_move(now) else panic("it isn't won yet"))
+  expect won.contains("with 15 minutes to spare.\n\n{count}") and won.ends_with("\nTHE END\n")
+  expect won.count("winter") == min(winters, 1)
 }

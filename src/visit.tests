@@ -60,6 +60,7 @@ test "nothing that's printed depends on an answer until its tale is told to the 
     is_same = screen.exchange(real, said) == screen.exchange(other, other_said)
       and screen.notes(real) == screen.notes(other)
     expect is_same == (real.talk.channels[secret].told < 4)
+    expect is_same == (screen.coming_back(real, seed) == screen.coming_back(other, seed))
   }
 }
 

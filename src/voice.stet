@@ -147,9 +147,12 @@ fn burst(talk: Talk, tale: Tale) -> Text {
 }
 
 // He repeats the last few words before the passage that he resumes with.
-fn cue(tale: Tale, at: Int) -> Text {
-  words = tale.passages[at - 1].text.words().list()
-  "I'd got as far as \"...{words.last_items(cue_words).join(" ")}\""
+fn cue(tale: Tale, at: Int) -> Text { "I'd got as far as {last_words(tale, at)}" }
+
+// Quotes the end of a tale's first `told` passages.
+pub fn last_words(tale: Tale, told: Int) -> Text {
+  words = tale.passages[told - 1].text.words().list()
+  "\"...{words.last_items(cue_words).join(" ")}\""
 }
 
 fn recap(talk: Talk, at: Int) -> Text {
