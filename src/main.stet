@@ -1,53 +1,85 @@
-// dam-keeper [--seed N]
+// dam-keeper [--seed N] [--diary FILE]
 //
-// Reads the player's lines and prints the keeper's. This is the only module that uses ports.
+// Reads the player's lines and prints the keeper's. Only this module and diary_file use ports.
 import cli
 import io
 import unix { Terminal }
+import ./diary { Diary }
+import ./diary_file { DiaryFile }
 import ./input
-import ./life
 import ./screen
-import ./visit { Visit }
 
 // A fresh seed is below this, so that it's easy to type again.
 const fresh_seeds = 100_000
 
 // Steer a lonely dam keeper's monologue with an occasional word.
 data Options {
-  seed: Int?,  // visit keeper N, who always has the same life
+  seed: Int?,        // visit keeper N, who always has the same life
+  diary: cli.File?,  // keep the visit in FILE, or take up the one that's there
 }
 
-Options is cli.Cli { seed as "--seed N" }
+Options is cli.Cli { seed as "--seed N", diary as "--diary FILE" }
 
-fn play(seed: Int) {
-  var visit = Visit.new(life.generate(seed))
-  io.write_stdout(screen.arrival(visit, seed))
-  opening = visit.play(:murmur)
-  io.write_stdout(screen.exchange(visit, opening))
+fn play(options: Options) {
+  var file: DiaryFile? = none
+  if options.diary is some(named) { file = DiaryFile.open(named.path()) }
+  var diary = if file?.diary(options.seed) is some(kept) {
+    come_back(edit file, kept)
+  } else {
+    arrive(edit file, options.seed else Random.below(fresh_seeds))
+  }
 
+  if diary.visit.is_over() { return }
   var reader = io.stdin()
   while reader.read_line() is some(line) {
-    match input.understand(line.utf8_lossy(), visit.talk.life) {
+    match input.understand(line.utf8_lossy(), diary.visit.talk.life) {
       :quit => break
-      :notes => io.write_stdout("\n{screen.notes(visit)}")
+      :notes => io.write_stdout("\n{screen.notes(diary.visit)}")
       :help => io.write_stdout("\n{screen.help}")
       :say(move) => {
-        if not Terminal.is_terminal(:input) { io.write_stdout(screen.echo(visit.talk, move)) }
-        exchange = visit.play(move)
-        io.write_stdout("\n{screen.exchange(visit, exchange)}")
-        if visit.is_over() { return }
+        echo = if Terminal.is_terminal(:input) { "" } else { screen.echo(diary.visit.talk, move) }
+        said = diary.play(move)
+        turn = screen.exchange(diary.visit, said, has_diary: file is not none)
+        save_and_print(edit file, diary, "{echo}\n{turn}")
+        if diary.visit.is_over() { return }
       }
     }
   }
 
-  io.write_stdout("\n{screen.walking_out()}")
+  io.write_stdout("\n{if file is none { screen.walking_out() } else { screen.stepping_out() }}")
+}
+
+fn arrive(edit file: DiaryFile?, seed: Int) -> Diary {
+  var diary = Diary.new(seed)
+  greeting = screen.arrival(diary.visit, seed)
+  opening = diary.play(:murmur)
+  save_and_print(edit file, diary, greeting + screen.exchange(diary.visit, opening))
+  diary
+}
+
+fn come_back(edit file: DiaryFile?, take kept: Diary) -> Diary {
+  var diary = kept
+  if diary.visit.is_won() {
+    io.write_stdout(screen.already_won(diary.visit, diary.seed))
+  } else if diary.visit.has_missed_bus() {
+    diary.pass_winter()
+    save_and_print(edit file, diary, screen.spring(diary.visit, diary.seed))
+  } else {
+    io.write_stdout(screen.coming_back(diary.visit, diary.seed))
+  }
+
+  diary
+}
+
+// Prints the latest turn or winter, once it's in the diary's file, if there is one.
+fn save_and_print(edit file: DiaryFile?, diary: Diary, text: Str) {
+  if edit file is some(kept) { kept.save(diary) }
+  io.write_stdout(text)
 }
 
 fn main() -> u8 {
   options = cli.read<Options>("dam-keeper") catch e { return cli.report(e) }
-  play(options.seed else Random.below(fresh_seeds)) catch e {
-    return io.report(1, "dam-keeper: {e}")
-  }
+  play(options) catch e { return io.report(1, "dam-keeper: {e}") }
 
   0
 }

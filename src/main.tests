@@ -1,9 +1,12 @@
 // These tests run the real main on a simulated machine.
-import server/scenarios { becomes_true, run_command, start_command }
+import server/scenarios {
+  CommandResult, becomes_true, read_file, run_command, start_command, write_file,
+}
 import ./guide
 import ./helpers { Play, move_for }
 import ./life { Life }
 import ./talk { Move, Talk }
+import ./visit { Visit }
 
 fn with_game(scene: fn()) { scenarios.run(main, autostart: false, scene) }
 
@@ -352,5 +355,152 @@ test "at any point in a visit, a sentence that interrupts does just what wait do
 
   with_game(() => {
     expect run_command("--seed={seed}", input: wordy) == run_command("--seed={seed}", input: plain)
+  })
+}
+
+const stepping_out: Text = "\nYou step out for some air. He holds his breath.\n\n"
+
+// Types each of these words on a line of its own, and returns all that's printed.
+fn with_diary(options: Str, words: Str) -> Text {
+  run = run_command("--diary dam.diary {options}", input: words.words().list().join("\n"))
+  expect run.exit_code == 0 and run.stderr == ""
+  run.stdout
+}
+
+test "a player who steps out comes back to the same place" with scenarios {
+  reminder = """
+    THE DAM KEEPER TALKS (keeper 7)
+
+    You come back in. He hasn't moved.
+
+      1. How deep is the water, by the DIPSTICK?  ________
+      2. How many turns of the CRANK shut the sluice?  ________
+      3. What number opens the PADLOCK on the valve house?  ________
+      The way to CUTHBERT is through SILAS.
+
+    He'd got as far as "...the CHAPEL when he happened to ask"
+
+      | Bus in 58 min. He's on: PRUITT, 1 of 4 told
+      | Need: DIPSTICK, CRANK, PADLOCK (after CUTHBERT)
+      | Cut off: [##..........] CREAMERY
+      | Words: CREAMERY, CHAPEL
+
+    """
+  with_game(() => {
+    plain = run_command("--seed 7", input: "padlock\ncuthbert\npruitt\nmm\nwait\nhelp\n").stdout
+    (before, after) = plain.trim_suffix("\n{screen.walking_out()}").cut_text("> mm")
+    expect with_diary("--seed 7", "padlock cuthbert pruitt quit") == before + stepping_out
+    expect with_diary("--seed 7", "") == reminder + stepping_out
+    expect with_diary("", "mm wait help") == "{reminder}> mm{after else ""}{stepping_out}"
+  })
+}
+
+test "a diary remembers a keeper that the player didn't choose" with scenarios {
+  with_game(() => {
+    expect with_diary("", "").lines()[0] == with_diary("", "").lines()[0]
+  })
+}
+
+// These get two facts from keeper 68, and miss the bus.
+const two_facts: Text = """
+  mm mm mm helmet mm mm olive helmet library mm siren mm mm siren wilfred crank wait library mm
+  siren parrot quarry wait wait wilfred parrot quarry crank mm mm barometer mm mm mm tunnel
+  chapel mm barometer padlock mm tunnel padlock ezra padlock helmet wait ezra crank
+  """
+
+test "a player who misses the bus wins in the spring" with scenarios {
+  spring = """
+    THE DAM KEEPER TALKS (keeper 68)
+
+    You hide in the spare room until spring. He has kept the place.
+
+      1. What signal on the SIREN means 'run'?  fourteen blasts
+      2. What number opens the PADLOCK on the valve house?  7314
+      3. How many turns of the CRANK shut the sluice?  ________
+      The way to the CRANK is through CYRIL.
+      Drained: PARROT, HELMET, LIBRARY, BAROMETER, TUNNEL, OLIVE, QUARRY,
+      WILFRED, SIREN, PADLOCK.
+
+    He'd got as far as "...lately he's been sending them up by"
+
+      | Bus in 23 min. He's on: CYRIL, 1 of 4 told
+      | Need: CRANK
+      | Cut off: [############] CHAPEL
+      | Cut off: [############] EZRA
+      | Words: too late. Something's about to give.
+
+    """
+  won = """
+    THE DAM KEEPER TALKS (keeper 68)
+
+      1. What signal on the SIREN means 'run'?  fourteen blasts
+      2. What number opens the PADLOCK on the valve house?  7314
+      3. How many turns of the CRANK shut the sluice?  nineteen turns
+
+    THE END
+
+    """
+  with_game(() => {
+    plain = run_command("--seed 68", input: two_facts.words().list().join("\n")).stdout
+    expect with_diary("--seed 68", two_facts) == plain.replace("THE END", "TO BE CONTINUED")
+
+    second = with_diary("--seed 68", "mm")
+    expect second.starts_with("{spring}> mm\n\n(A button flies off his cardigan.)\n")
+    expect second.contains("something's given. Back to EZRA!") and second.ends_with(stepping_out)
+
+    third = with_diary("", "wait cyril crank mm mm mm wait")
+    expect third.contains("You come back in.") and third.contains("Bus in 22 min. He's on: EZRA")
+    expect third.contains(
+      "You catch the bus with 15 minutes to spare.\n\nIt has only taken you 1 winter.\n\nOn Thursday"
+    )
+
+    kept = read_file("dam.diary")
+    expect with_diary("", "mm") == won and read_file("dam.diary") == kept
+
+    // It doesn't wait for a move.
+    expect start_command("--diary dam.diary").wait_for_exit(1s) == 0
+  })
+}
+
+test "a winter passes once, even if the player makes no move" with scenarios {
+  with_game(() => {
+    _ = with_diary("--seed 68", two_facts)
+    spring = with_diary("", "")
+    expect with_diary("", "") == spring.replace(
+      "You hide in the spare room until spring. He has kept the place.",
+      "You come back in. He hasn't moved.",
+    )
+    expect spring.contains("You hide in the spare room")
+  })
+}
+
+fn refusal(file: Str, trouble: Str) -> CommandResult {
+  CommandResult { exit_code: 1, stderr: "dam-keeper: \"{file}\": {trouble}\n" }
+}
+
+test "another keeper's diary is refused, whether it's under way or at a missed bus" with scenarios {
+  with_game(() => {
+    _ = with_diary("--seed 68", each("mm", two_facts))
+    kept = read_file("dam.diary")
+    expect run_command("--diary dam.diary --seed 8", input: "mm\n")
+      == refusal("dam.diary", "is a diary of keeper 68, not of keeper 8")
+    expect read_file("dam.diary") == kept
+  })
+}
+
+test "a file that isn't a whole diary is refused" with scenarios {
+  contents = each("", "eggs\ncandles\n", `{"keeper":7,"entries":["murmur"]`)
+  with_game(() => {
+    write_file("shopping.txt", contents)
+    expect run_command("--diary shopping.txt", input: "mm\n")
+      == refusal("shopping.txt", "can't be read as a whole diary")
+    expect read_file("shopping.txt") == contents
+  })
+}
+
+test "a diary that can't be made is refused" with scenarios {
+  with_game(() => {
+    expect run_command("--diary attic/dam.diary")
+      == refusal("attic/dam.diary", "no such file or folder")
   })
 }

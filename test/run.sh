@@ -28,3 +28,19 @@ expect_text '2 of 4 told'
 # He hears a stop at the very end of such a line.
 { yes 'and so on' | head -n 1000000 | tr '\n' ' '; echo stop; } | "$PROGRAM" --seed 1 > out
 expect_text '> wait'
+
+# A diary keeps a visit from one run to the next.
+echo pruitt | "$PROGRAM" --seed 7 --diary dam.diary > out
+expect_text 'You step out for some air.'
+"$PROGRAM" --diary dam.diary < /dev/null > out
+expect_text "Bus in 60 min. He's on: PRUITT"
+
+# A folder, a pipe or a device is refused, and not read forever.
+mkdir folder
+mkfifo pipe
+for file in folder pipe /dev/zero; do
+  status=0
+  "$PROGRAM" --diary "$file" < /dev/null > printed 2> out || status=$?
+  [ "$status" -eq 1 ] && [ ! -s printed ] || { echo "$file wasn't refused"; exit 1; }
+  expect_text "$file"
+done

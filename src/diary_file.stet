@@ -1,0 +1,46 @@
+// The file that a diary is kept in.
+import io
+import ./diary { Diary }
+
+pub type DiaryFile {
+  path: Path,
+  contents: List<u8>?,  // as this run last read or wrote it, or none if there's no file yet
+}
+
+pub type Trouble = unreadable | other_keeper(kept: Int, asked: Int)
+pub data Refusal { file: Text, trouble: Trouble }
+
+pub Refusal is Shown {
+  fn text(self) -> LogLine {
+    match @trouble {
+      :unreadable => "{@file}: can't be read as a whole diary"
+      :other_keeper(kept, asked) => "{@file}: is a diary of keeper {kept}, not of keeper {asked}"
+    }
+  }
+}
+
+pub fn DiaryFile.open(path: Path) -> DiaryFile {
+  found = io.stat(path) else return DiaryFile { path, contents: none }
+  if found.kind is :folder { fail io.error(path, :is_folder) }
+
+  // Reading a pipe or a device might never end.
+  if found.kind is not :file { fail io.error(path, :not_file) }
+  DiaryFile { path, contents: io.read(path) }
+}
+
+// Returns none if there's no file yet. `seed` is the keeper that the player asked for, if any.
+pub fn DiaryFile.diary(self, seed: Int?) -> Diary? {
+  kept = diary.decode(try @contents) else fail @refusal(:unreadable)
+  if seed is some(asked) and asked != kept.seed { fail @refusal(:other_keeper(kept.seed, asked)) }
+  kept
+}
+
+pub fn DiaryFile.save(edit self, latest: Diary) {
+  contents = latest.encode().into_bytes()
+  io.save(@path, contents)
+  @contents = contents
+}
+
+fn DiaryFile.refusal(self, trouble: Trouble) -> Refusal {
+  Refusal { file: @path.display(), trouble }
+}
