@@ -62,6 +62,8 @@ None.
 - The end of the input is the same as `quit`. Winning, losing and quitting all exit with 0.
 - A diary is refused if it can't be read whole, if `--seed` names another keeper, or if it can't be
   made. That prints nothing on standard output, names the file on standard error, and exits with 1.
-  A later write that fails stops the game in the same way.
+  A later write that fails stops the game in the same way. If the disk also fails to undo that write,
+  the error says that the diary may hold a turn that wasn't printed.
+- A kill between saving a turn and printing it leaves that turn in the diary, unheard.
 - If the input isn't a terminal, each move is printed as he understood it, so that the output reads
   as a transcript.

@@ -1,5 +1,6 @@
 // The file that a diary is kept in.
 import io
+import system { FsError }
 import ./diary { Diary }
 
 pub type DiaryFile {
@@ -7,7 +8,7 @@ pub type DiaryFile {
   contents: List<u8>?,  // as this run last read or wrote it, or none if there's no file yet
 }
 
-pub type Trouble = unreadable | other_keeper(kept: Int, asked: Int)
+pub type Trouble = unreadable | other_keeper(kept: Int, asked: Int) | not_undone(FsError)
 pub data Refusal { file: Text, trouble: Trouble }
 
 pub Refusal is Shown {
@@ -15,6 +16,7 @@ pub Refusal is Shown {
     match @trouble {
       :unreadable => "{@file}: can't be read as a whole diary"
       :other_keeper(kept, asked) => "{@file}: is a diary of keeper {kept}, not of keeper {asked}"
+      :not_undone(reason) => "{@file}: {reason}, and it may hold a turn that wasn't printed"
     }
   }
 }
@@ -37,8 +39,18 @@ pub fn DiaryFile.diary(self, seed: Int?) -> Diary? {
 
 pub fn DiaryFile.save(edit self, latest: Diary) {
   contents = latest.encode().into_bytes()
-  io.save(@path, contents)
+  io.save(@path, contents) catch e {
+    @undo(contents) catch _ { fail @refusal(:not_undone(e.reason)) }
+    fail e
+  }
+
   @contents = contents
+}
+
+// A disk can fail after it has replaced the file. That turn won't be printed, so it mustn't stay.
+fn DiaryFile.undo(self, unprinted: [u8]) {
+  if DiaryFile.open(@path).contents != unprinted { return }
+  if @contents is some(printed) { io.save(@path, printed) } else { io.remove(@path) }
 }
 
 fn DiaryFile.refusal(self, trouble: Trouble) -> Refusal {

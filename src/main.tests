@@ -1,7 +1,9 @@
 // These tests run the real main on a simulated machine.
 import server/scenarios {
-  CommandResult, becomes_true, read_file, run_command, start_command, write_file,
+  CommandResult, becomes_true, main_host, read_file, run_command, set_disk_fault, start_command,
+  write_file,
 }
+import ./diary
 import ./guide
 import ./helpers { Play, move_for }
 import ./life { Life }
@@ -502,5 +504,66 @@ test "a diary that can't be made is refused" with scenarios {
   with_game(() => {
     expect run_command("--diary attic/dam.diary")
       == refusal("attic/dam.diary", "no such file or folder")
+  })
+}
+
+// How many turns and winters the diary has.
+fn steps_kept() -> Int {
+  kept = diary.decode(read_file("dam.diary") else return 0) else panic("the diary is damaged")
+  kept.visit.talk.turns + kept.visit.winters
+}
+
+test "a kill, a power cut or a failing disk loses nothing that was printed" with scenarios {
+  is_spring = each(false, true)
+  with_game(() => {
+    if is_spring { _ = with_diary("--seed 68", two_facts) }
+    before = steps_kept()
+    run = simulate(() => run_command("--seed 68 --diary dam.diary", input: "mm\nwait\n"))
+    unprinted = steps_kept() - before - run.stdout.count("| Bus in")
+
+    // A step may be saved and not printed only if the run is killed, its output is lost, or the
+    // disk also fails to undo a failed write, which the player is told.
+    may_be_ahead = run.exit_code > 1
+      or run.stderr.contains("standard output")
+      or run.stderr.contains("may hold a turn that wasn't printed")
+    expect unprinted == 0 or (unprinted == 1 and may_be_ahead)
+    if run.exit_code == 1 {
+      expect ["dam.diary", "standard input", "standard output"].any(at => run.stderr.contains(at))
+    }
+  })
+}
+
+test "a write that fails stops the game at the last printed turn" with scenarios {
+  with_game(() => {
+    game = start_command("--seed 7 --diary dam.diary")
+    game.type_text("mm\n")
+    expect becomes_true(1s, () => game.stdout().contains("Bus in 60 min"))
+    printed = game.stdout()
+    set_disk_fault(:full)
+    game.type_text("mm\n")
+    expect game.wait_for_exit(1s) == 1 and game.stdout() == printed
+    expect game.stderr().contains("dam.diary")
+    set_disk_fault(:ok)
+    expect with_diary("", "").contains("Bus in 60 min")
+  })
+}
+
+test "a write that fails at any step is undone, whether or not the diary is new" with scenarios {
+  is_new = each(false, true)
+  step = each(0..12)
+  with_game(() => {
+    if not is_new { _ = with_diary("--seed 68", two_facts) }
+    before = read_file("dam.diary")
+    steps_before = steps_kept()
+    main_host().edit_disk(disk => disk.failing_changes = [step])
+    run = run_command("--seed 68 --diary dam.diary")
+
+    // A save can do without some steps, such as copying the file's attributes.
+    if step > 0 and run.exit_code == 0 {
+      expect steps_kept() == steps_before + 1
+    } else {
+      expect run.exit_code == 1 and run.stdout == "" and run.stderr.contains("dam.diary")
+      expect read_file("dam.diary") == before
+    }
   })
 }
