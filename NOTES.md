@@ -64,6 +64,8 @@ None.
   made. That prints nothing on standard output, names the file on standard error, and exits with 1.
   A later write that fails stops the game in the same way. If the disk also fails to undo that write,
   the error says that the diary may hold a turn that wasn't printed.
+- If something else changes the diary during a run, such as a second run, the next move is refused as
+  a failed write is. If the diary is deleted, the next move writes it again.
 - A kill between saving a turn and printing it leaves that turn in the diary, unheard.
 - If the input isn't a terminal, each move is printed as he understood it, so that the output reads
   as a transcript.

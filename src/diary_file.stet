@@ -8,7 +8,7 @@ pub type DiaryFile {
   contents: List<u8>?,  // as this run last read or wrote it, or none if there's no file yet
 }
 
-pub type Trouble = unreadable | other_keeper(kept: Int, asked: Int) | not_undone(FsError)
+pub type Trouble = unreadable | other_keeper(kept: Int, asked: Int) | changed | not_undone(FsError)
 pub data Refusal { file: Text, trouble: Trouble }
 
 pub Refusal is Shown {
@@ -16,6 +16,7 @@ pub Refusal is Shown {
     match @trouble {
       :unreadable => "{@file}: can't be read as a whole diary"
       :other_keeper(kept, asked) => "{@file}: is a diary of keeper {kept}, not of keeper {asked}"
+      :changed => "{@file}: has been changed by another run or program"
       :not_undone(reason) => "{@file}: {reason}, and it may hold a turn that wasn't printed"
     }
   }
@@ -37,9 +38,11 @@ pub fn DiaryFile.diary(self, seed: Int?) -> Diary? {
   kept
 }
 
+// Never overwrites what another run has saved meanwhile, which would lose the turns that it
+// printed.
 pub fn DiaryFile.save(edit self, latest: Diary) {
   contents = latest.encode().into_bytes()
-  io.save(@path, contents) catch e {
+  @swap(@contents, contents) catch io.Error(e) {
     @undo(contents) catch _ { fail @refusal(:not_undone(e.reason)) }
     fail e
   }
@@ -47,10 +50,17 @@ pub fn DiaryFile.save(edit self, latest: Diary) {
   @contents = contents
 }
 
+fn DiaryFile.swap(self, expected: [u8]?, contents: [u8]) {
+  io.update(@path, found => {
+    if found is not none and found != expected { fail @refusal(:changed) }
+    copy contents
+  })
+}
+
 // A disk can fail after it has replaced the file. That turn won't be printed, so it mustn't stay.
 fn DiaryFile.undo(self, unprinted: [u8]) {
   if DiaryFile.open(@path).contents != unprinted { return }
-  if @contents is some(printed) { io.save(@path, printed) } else { io.remove(@path) }
+  if @contents is some(printed) { @swap(unprinted, printed) } else { io.remove(@path) }
 }
 
 fn DiaryFile.refusal(self, trouble: Trouble) -> Refusal {

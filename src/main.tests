@@ -3,6 +3,7 @@ import server/scenarios {
   CommandResult, becomes_true, main_host, read_file, run_command, set_disk_fault, start_command,
   write_file,
 }
+import tasks
 import ./diary
 import ./guide
 import ./helpers { Play, move_for }
@@ -565,5 +566,33 @@ test "a write that fails at any step is undone, whether or not the diary is new"
       expect run.exit_code == 1 and run.stdout == "" and run.stderr.contains("dam.diary")
       expect read_file("dam.diary") == before
     }
+  })
+}
+
+test "a run that was left open doesn't overwrite the turns of a later one" with scenarios {
+  with_game(() => {
+    forgotten = start_command("--seed 7 --diary dam.diary")
+    expect becomes_true(1s, () => forgotten.stdout().contains("Bus in 61 min"))
+    _ = with_diary("", "pruitt mm")
+    forgotten.type_text("mm\n")
+    expect forgotten.wait_for_exit(1s) == 1 and not forgotten.stdout().contains("> mm")
+    expect forgotten.stderr().contains(`"dam.diary": has been changed by another run`)
+    expect with_diary("", "").contains("Bus in 59 min. He's on: PRUITT")
+  })
+}
+
+test "runs at the same time keep every turn that they print, and share one winter" with scenarios {
+  is_spring = each(false, true)
+  with_game(() => {
+    if is_spring { _ = with_diary("--seed 68", two_facts) }
+    before = steps_kept()
+    runs = simulate(only: [], () => {
+      tasks.map_index(3, _ => run_command("--seed 68 --diary dam.diary", input: "mm\nmm\n"))
+    })
+
+    printed = runs.map(run => run.stdout).join("")
+    expect printed.count("You hide in") + printed.count("The Water Board has sent") == 1
+    expect steps_kept() == before + 1 + printed.count("> mm")
+    expect runs.all(run => run.exit_code == 0 or run.stderr.contains("changed by another run"))
   })
 }
