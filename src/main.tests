@@ -193,6 +193,14 @@ test "the help gives both things that wait does, on arrival and when asked" with
   })
 }
 
+test "the help ends by telling of the diary, with or without one" with scenarios {
+  ending =
+    "notes, help, quit.\nStart with --diary FILE to keep a visit, even past a missed bus.\n\n"
+  with_game(() => {
+    expect run_command(each("", "--diary dam.diary"), input: "help\n").stdout.count(ending) == 2
+  })
+}
+
 // Checks the rules as a listener would, from nothing but the words of each turn. Returns how many
 // passages of each tale were heard.
 fn check_by_ear(keeper: Life, turns: [Str]) -> List<Int> {

@@ -17,6 +17,7 @@ pub const help: Text = """
   A story that's cut off builds up pressure, faster if you speak than murmur.
   When its gauge is full it bursts out, and then only "wait" will stop it.
   Each turn takes a minute. These take no time: notes, help, quit.
+  Start with --diary FILE to keep a visit, even past a missed bus.
 
   """
 
