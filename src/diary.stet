@@ -1,12 +1,14 @@
 // A visit, with a record of how it got there. Only the keeper's number and the record are saved,
 // and reading them plays the visit again. So a diary holds none of his words, and no edit can make
 // it into a visit that couldn't be played.
+part proofs/diary
+
 import json { Json }
 import ./life
-import ./talk { Move }
+import ./talk { Move, after_hearing, has_told_every_fact, turn_for }
 import ./visit { Exchange, Visit }
 
-// A stray word isn't kept, since it makes no difference to any later turn.
+// A stray word isn't kept, since it may be huge, or a guess at an answer.
 type Entry = murmur | interruption | subject(Int) | stray | winter
 
 // Nothing follows the closing brace, not even a newline, so a diary that's cut short is never
@@ -20,15 +22,34 @@ pub type Diary {
   pub readonly visit: Visit,
   entries: List<Entry> = [],  // The first is the murmur that stands for his opening.
 }
+  // The visit is just what comes of playing the entries by the rules.
+  claim replayed(@seed, @entries) is some(again) and identical(again, @visit)
 
-pub fn Diary.new(seed: Int) -> Diary { Diary { seed, visit: Visit.new(life.generate(seed)) } }
+pub fn Diary.new(seed: Int) -> Diary {
+  claim result.seed == seed and result.entries.size == 0 and result.visit.talk.turns == 0
+
+  Diary { seed, visit: Visit.new(life.generate(seed)) }
+}
 
 pub fn Diary.play(edit self, move: Move) -> Exchange {
+  proved require is_allowed(@visit, entry_for(move))
+  claim @seed == old @seed and @entries == old @entries + [entry_for(move)]
+
+  // The turn that goes to the screen is the one that he decided, and that the diary will replay.
+  claim after_hearing((old @visit).talk, without_word(move)) == @visit.talk
+  claim turn_for((old @visit).talk, without_word(move)) == result.turn and result.move == move
+
   @entries.push(entry_for(move))
-  @visit.play(move)
+
+  // A stray word isn't recorded, so it's kept from the rules too, and only goes into his reply.
+  :stray(word) = move else return @visit.play(move)
+  @visit.play(:stray("")).with_stray_word(word)
 }
 
 pub fn Diary.pass_winter(edit self) {
+  proved require is_allowed(@visit, :winter)
+  claim @seed == old @seed and @entries == old @entries + [Entry.winter]
+
   @entries.push(:winter)
   @visit.pass_winter()
 }
@@ -46,11 +67,22 @@ pub fn Diary.encode(self) -> Text { json.encode(SavedDiary { keeper: @seed, entr
 
 // Returns none unless this is a whole diary, of a visit that could have been played.
 pub fn decode(contents: [u8]) -> Diary? {
+  claim if result is some(diary) { diary.visit.talk.turns > 0 }
+  claim every saved: SavedDiary {
+    if json.spells(contents, saved) and is_playable(saved) {
+      result is some(diary) and diary.seed == saved.keeper and diary.entries == saved.entries
+    }
+  }
+
   saved = json.decode_saved<SavedDiary>(contents) catch _ { return none }
-  if saved.entries.first() is not some(:murmur) { return none }
+  if saved.entries.is_empty() { return none }
 
   var diary = Diary.new(saved.keeper)
-  for entry in saved.entries {
+  for at, entry in saved.entries {
+    invariant diary.seed == saved.keeper and diary.entries == saved.entries[..at]
+    invariant at == 0 or diary.visit.talk.turns > 0
+
+    proof if is_playable(saved) { start_replays(saved.keeper, saved.entries, at + 1) }
     if not can_happen(diary.visit, entry) { return none }
     match entry {
       :murmur => _ = diary.play(:murmur)
@@ -64,7 +96,24 @@ pub fn decode(contents: [u8]) -> Diary? {
   diary
 }
 
+// Stepping out and coming back changes nothing, so every later move gets the same turn.
+pub proof fn comes_back_unchanged(diary: Diary) {
+  require diary.visit.talk.turns > 0
+
+  claim if diary.encode() returns contents {
+    if decode(contents) returns found {
+      found is some(back)
+        and back.seed == diary.seed
+        and back.entries == diary.entries
+        and identical(back.visit, diary.visit)
+    }
+  }
+}
+
 fn can_happen(visit: Visit, entry: Entry) -> Bool {
+  claim result == is_allowed(visit, entry)
+
+  if visit.talk.turns == 0 { return entry is :murmur }
   match entry {
     :murmur | :interruption | :stray => not visit.is_over()
     :subject(tale) => not visit.is_over() and 0 <= tale < visit.talk.life.tales.size

@@ -33,6 +33,10 @@ pub fn DiaryFile.open(path: Path) -> DiaryFile {
 
 // Returns none if there's no file yet. `seed` is the keeper that the player asked for, if any.
 pub fn DiaryFile.diary(self, seed: Int?) -> Diary? {
+  claim if succeeds and result is some(kept) {
+    kept.visit.talk.turns > 0 and (seed is none or seed == kept.seed)
+  }
+
   kept = diary.decode(try @contents) else fail @refusal(:unreadable)
   if seed is some(asked) and asked != kept.seed { fail @refusal(:other_keeper(kept.seed, asked)) }
   kept

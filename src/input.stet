@@ -18,6 +18,8 @@ const interruptions: List<Text> = [
 // He only catches one word of a sentence: the first subject in it, or else a WAIT or a STOP, or
 // else its first word. A first word that asks for the notes or the help yields only to a subject.
 pub fn understand(line: Str, life: Life) -> Command {
+  claim if result is :say(:subject(tale)) { 0 <= tale < life.tales.size }
+
   shouted = unicode.upper(line)
   words = unicode
     .split_where(shouted, c => not unicode.is_letter(c) and not c.is_digit())

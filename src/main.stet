@@ -21,6 +21,10 @@ data Options {
 Options is cli.Cli { seed as "--seed N", diary as "--diary FILE" }
 
 fn play(options: Options) {
+  // Without --diary, no file is touched.
+  claim if options.diary is none { DiaryFile.open never called and DiaryFile.save never called }
+  claim never uses files except [DiaryFile.open, DiaryFile.save, io.stdin, io.Reader.read_line]
+
   var file: DiaryFile? = none
   if options.diary is some(named) { file = DiaryFile.open(named.path()) }
   var diary = if file?.diary(options.seed) is some(kept) {
@@ -32,6 +36,8 @@ fn play(options: Options) {
   if diary.visit.is_over() { return }
   var reader = io.stdin()
   while reader.read_line() is some(line) {
+    invariant diary.visit.talk.turns > 0
+
     match input.understand(line.utf8_lossy(), diary.visit.talk.life) {
       :quit => break
       :notes => io.write_stdout("\n{screen.notes(diary.visit)}")
@@ -50,6 +56,8 @@ fn play(options: Options) {
 }
 
 fn arrive(edit file: DiaryFile?, seed: Int) -> Diary {
+  claim if succeeds { result.visit.talk.turns > 0 }
+
   var diary = Diary.new(seed)
   greeting = screen.arrival(diary.visit, seed)
   opening = diary.play(:murmur)
@@ -58,6 +66,17 @@ fn arrive(edit file: DiaryFile?, seed: Int) -> Diary {
 }
 
 fn come_back(edit file: DiaryFile?, take kept: Diary) -> Diary {
+  claim if succeeds { result.visit.talk.turns == kept.visit.talk.turns }
+
+  // A winter passes just when the bus was missed.
+  claim if succeeds {
+    result.visit.winters == kept.visit.winters + if kept.visit.has_missed_bus() { 1 } else { 0 }
+  }
+
+  // Nothing else changes the file, so a diary that's won stays as it is.
+  claim if not kept.visit.has_missed_bus() { save_and_print never called }
+  claim never uses files except [save_and_print]
+
   var diary = kept
   if diary.visit.is_won() {
     io.write_stdout(screen.already_won(diary.visit, diary.seed))
@@ -73,6 +92,8 @@ fn come_back(edit file: DiaryFile?, take kept: Diary) -> Diary {
 
 // Prints the latest turn or winter, once it's in the diary's file, if there is one.
 fn save_and_print(edit file: DiaryFile?, diary: Diary, text: Str) {
+  claim before io.write_stdout(_) { old file is none or DiaryFile.save returned _ }
+
   if edit file is some(kept) { kept.save(diary) }
   io.write_stdout(text)
 }
