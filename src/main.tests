@@ -604,3 +604,32 @@ test "runs at the same time keep every turn that they print, and share one winte
     expect runs.all(run => run.exit_code == 0 or run.stderr.contains("changed by another run"))
   })
 }
+
+test "stepping out after every move changes no turn, in any season" (seed: u16, plays: List<Play>)
+    with scenarios {
+  set_time_limit(120s)
+
+  // The model stays throughout, and reads no diary.
+  var stayed = Visit.new(life.generate(seed))
+  _ = stayed.play(:murmur)
+  with_game(() => {
+    _ = with_diary("--seed={seed}", "")
+    while not stayed.is_won() {
+      if stayed.is_over() { stayed.pass_winter() }
+      at = stayed.talk.turns
+      move = if stayed.winters < 2 {
+        move_for(plays.get(at - 1) else :open_word(u8.wrap(at)), stayed.talk)
+      } else {
+        guide.next_move(stayed.talk) else panic("it isn't won yet")
+      }
+
+      echo = screen.echo(stayed.talk, move)
+      said = stayed.play(move)
+      turn = screen.exchange(stayed, said, has_diary: true)
+      ending = if stayed.is_over() { "" } else { stepping_out }
+      expect with_diary("", echo.trim_prefix("> ")).ends_with("{echo}\n{turn}{ending}")
+    }
+
+    expect stayed.winters <= 2
+  })
+}
