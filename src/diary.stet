@@ -80,7 +80,6 @@ pub fn decode(contents: [u8]) -> Diary? {
   var diary = Diary.new(saved.keeper)
   for at, entry in saved.entries {
     invariant diary.seed == saved.keeper and diary.entries == saved.entries[..at]
-    invariant at == 0 or diary.visit.talk.turns > 0
 
     proof if is_playable(saved) { start_replays(saved.keeper, saved.entries, at + 1) }
     if not can_happen(diary.visit, entry) { return none }

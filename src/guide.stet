@@ -22,7 +22,6 @@ pub fn winning_moves(start: Talk) -> List<Move> {
   var moves = List<Move>()
   while next_move(talk) is some(move) {
     invariant played(start, moves) == talk
-    invariant talk.turns == start.turns + moves.size
     invariant start.turns > 0 or moves.size == 0 or moves[0] is :murmur
 
     // Each turn tells a passage, or gets past the opening or a flood, or else is a recap that
