@@ -39,6 +39,11 @@ pub fn Diary.play(edit self, move: Move) -> Exchange {
   claim after_hearing((old @visit).talk, without_word(move)) == @visit.talk
   claim turn_for((old @visit).talk, without_word(move)) == result.turn and result.move == move
 
+  // His reply isn't lost on the way.
+  claim move is :murmur or result.turn.tale != result.turn.from or result.reply is not none
+  claim (result.reply is some(:pressing_on))
+    == (move is :interruption and result.turn.tale == result.turn.from)
+
   @entries.push(entry_for(move))
 
   // A stray word isn't recorded, so it's kept from the rules too, and only goes into his reply.
