@@ -53,8 +53,8 @@ None.
 - The bus leaves 15 minutes after a player who knew the whole life would finish, going to the
   nearest needed story each time. A fact that comes in the last minute counts. A spring's bus is
   timed in the same way, from where he stands once the winter has filled the gauges.
-- Each keeper's first bus time, from 46 to 128 minutes, is to stay as it is, though murmuring alone wins
-  for 855 of the 100,000 keepers, such as 315.
+- Each keeper's first bus time, from 46 to 128 minutes, is to stay as it is, though murmuring alone
+  wins for 855 of the 100,000 keepers, such as 315.
 - After a win, he finishes by letter whatever is still cut off. After a missed bus or `quit`, it
   stays untold, unless a diary keeps it for the next run.
 - A win after one or more winters says how many it took.
@@ -62,10 +62,10 @@ None.
 - The end of the input is the same as `quit`. Winning, losing and quitting all exit with 0.
 - A diary is refused if it can't be read whole, if `--seed` names another keeper, or if it can't be
   made. That prints nothing on standard output, names the file on standard error, and exits with 1.
-  A later write that fails stops the game in the same way. If the disk also fails to undo that write,
-  the error says that the diary may hold a turn that wasn't printed.
-- If something else changes the diary during a run, such as a second run, the next move is refused as
-  a failed write is. If the diary is deleted, the next move writes it again.
+  A later write that fails stops the game in the same way. If the disk also fails to undo that
+  write, the error says that the diary may hold a turn that wasn't printed.
+- If something else changes the diary during a run, such as a second run, the next move is refused
+  as a failed write is. If the diary is deleted, the next move writes it again.
 - A kill between saving a turn and printing it leaves that turn in the diary, unheard.
 - If the input isn't a terminal, each move is printed as he understood it, so that the output reads
   as a transcript.

@@ -4,9 +4,10 @@ A lonely dam keeper has had no visitor for months, and you need three facts from
 last bus goes. He pours out anecdotes from a generated life, and all you can do is slip in a word.
 Every story that you cut off builds up pressure, and bursts out later.
 
-    stet build            # writes tmp/main
-    tmp/main              # a new keeper
-    tmp/main --seed 7     # the same keeper each time
+    stet build                  # writes tmp/main
+    tmp/main                    # a new keeper
+    tmp/main --seed 7           # the same keeper each time
+    tmp/main --diary dam.diary  # a visit that you can put down
 
 ## How to play
 He draws breath in the middle of a sentence, and you type a line. Each turn takes a minute.
@@ -28,6 +29,19 @@ the first word. A subject anywhere in the line comes before all of these, and `n
 Start by asking for one of the things under `Need`. Hear out the stories that stand in its way, cut
 through the others, and watch the gauges. When one is full, that story bursts out whatever you say,
 and then only `wait` will stop it.
+
+## Keeping a diary
+With `--diary FILE`, each turn is saved before it's printed. Quit when you like, and run the same
+command to go on from the same word. If you miss the bus, the next run begins the spring. Every
+story that's cut off has filled up over the winter, there's a new bus, and all else is as you left
+it. Once you've won, a run just shows the form.
+
+FILE holds the keeper's number and your moves, and none of his words. Each run plays those moves
+again, which takes about a second for 10,000 winters. So a change to the tales or the rules would
+change the visits in old diaries too, or get them refused.
+
+The game exits with 1 and leaves FILE alone if it isn't a whole diary, is another keeper's than
+`--seed` names, can't be written, or has been changed by another run in the meantime.
 
 ## What's proved
 These hold for every life and every move. They're about what he decides, and stop short of the words
@@ -69,10 +83,24 @@ that are printed. None of them rules out a panic.
 - Every visit that starts has moves that get every fact told with 15 minutes to spare. They needn't
   be the quickest, so this doesn't say that the bus is ever hard to catch.
 
+**The winter** (src/talk.stet, src/visit.stet and src/main.stet)
+- Coming back passes one winter if the bus was missed, and otherwise none.
+- A winter adds 12 to each story that's cut off, which fills it, and nothing to any other. His place
+  in each story, how often it was cut off, any flood, his hints and the count of turns that rotates
+  his wordings all stay as they were.
+- Every spring that starts has moves that get every fact told with 15 minutes to spare.
+
+**The diary** (src/diary.stet and src/main.stet)
+- What's written for a visit reads back as that very visit, so later moves get the same turns.
+- Whatever FILE holds, it's either refused or is a visit played by the rules: his opening first, no
+  move after the bus or a win, and a winter only after a missed bus.
+- Coming back writes nothing unless a winter passes. Without `--diary`, no file is opened or
+  written.
+
 ## What's checked at run time
-The bus is timed at each start by playing that life through. If a fact couldn't be reached, the game
-would stop with a panic before its first line. It would do the same if you asked for a subject that
-had no way to it. That neither happens is only tested.
+The bus is timed at each start, and after each winter, by playing that life through. If a fact
+couldn't be reached, the game would stop with a panic before its first line. It would do the same if
+you asked for a subject that had no way to it. That neither happens is only tested.
 
 ## What's only tested
 - That a life has three facts, each with stories in its way, and that every subject can be reached.
@@ -88,6 +116,11 @@ had no way to it. That neither happens is only tested.
   murmuring gets every story told in the end, and a full story soon gets its turn among other full
   ones.
 - That a newcomer who follows his hints usually wins, and a player who never steers seldom does.
+- That every turn and winter is in FILE before it's printed, and that a kill, a power cut, a failing
+  disk or a second run loses no printed turn and never damages FILE.
+- That a file that's cut short, or isn't a diary, is refused and left alone, and that FILE holds
+  none of his words.
+- What's printed when you step out, come back, begin a spring or have already won.
 - Reading what you type, which includes that a sentence that interrupts does just what `wait` does.
 - That the help warns of every way that a story gets cut off, and the layout.
 
