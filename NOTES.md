@@ -1,7 +1,10 @@
 # Notes
 
 ## Open questions
-None.
+Should `--minutes` be able to set a bus that can't be caught? Its ticket allows any N from 1 to 999,
+but doesn't lift rule 6, and no keeper that the game picks can be won in under 30 minutes. Rule 6 is
+kept, so an N is refused unless the game finds a way to win in that time. Its search can miss the
+very quickest way, so it may also refuse an N that perfect play would just meet.
 
 ## Rules that must always hold
 1. He never changes the subject out of nowhere. Either he has named the new subject in the story
@@ -23,6 +26,9 @@ None.
 13. A diary shows no answer or passage that he hasn't told. An edited one is either refused or is a
     visit that could really have been played.
 14. A diary that's refused or won is left untouched. Without `--diary`, no file is touched.
+15. Until the first bus goes, the same keeper says the same things to the same moves, whatever
+    `--minutes` is.
+16. Stepping out and coming back never moves the bus.
 
 ## Other rules
 - A life has 21 stories of four passages each. Three hold the facts, and they wait for one, two and
@@ -50,20 +56,28 @@ None.
   the next run begins the spring. Any number of buses may be missed.
 - A winter adds 12 to each story that's cut off, even past a full gauge, so the fullest still bursts
   first. It isn't a turn, and changes nothing else but the bus.
-- The bus leaves 15 minutes after a player who knew the whole life would finish, going to the
+- The usual bus leaves 15 minutes after a player who knew the whole life would finish, going to the
   nearest needed story each time. A fact that comes in the last minute counts. A spring's bus is
-  timed in the same way, from where he stands once the winter has filled the gauges.
-- Each keeper's first bus time, from 46 to 128 minutes, is to stay as it is, though murmuring alone
-  wins for 855 of the 100,000 keepers, such as 315.
+  always timed in the same way, from where he stands once the winter has filled the gauges.
+- Each keeper's usual first bus, from 46 to 128 minutes after his opening, is to stay as it is,
+  though murmuring alone wins for 855 of the 100,000 keepers, such as 315.
+- With `--minutes N`, the first bus leaves N minutes after the player arrives, and the opening takes
+  the first. An N that isn't a whole number from 1 to 999, or is too soon for a new visit to be won,
+  prints nothing on standard output, names `--minutes` on standard error, touches no diary, and
+  exits with 2. If it's too soon, the error gives the least N that would do.
+- With `--minutes` and no `--seed`, the game picks a keeper who can be won in that time. The tighter
+  the race, the fewer there are to pick from.
 - After a win, he finishes by letter whatever is still cut off. After a missed bus or `quit`, it
   stays untold, unless a diary keeps it for the next run.
 - A win after one or more winters says how many it took.
 - A run on a diary that's won prints only the title, the form and `THE END`, and reads no moves.
 - The end of the input is the same as `quit`. Winning, losing and quitting all exit with 0.
 - A diary is refused if it can't be read whole, if `--seed` names another keeper, or if it can't be
-  made. That prints nothing on standard output, names the file on standard error, and exits with 1.
-  A later write that fails stops the game in the same way. If the disk also fails to undo that
-  write, the error says that the diary may hold a turn that wasn't printed.
+  made. So it is, in any season and after a win, if `--minutes` is given and the visit wasn't begun
+  with that very N, even if N is the keeper's usual time. That prints nothing on standard output,
+  names the file on standard error, and exits with 1. A later write that fails stops the game in the
+  same way. If the disk also fails to undo that write, the error says that the diary may hold a turn
+  that wasn't printed.
 - If something else changes the diary during a run, such as a second run, the next move is refused
   as a failed write is. If the diary is deleted, the next move writes it again.
 - A kill between saving a turn and printing it leaves that turn in the diary, unheard.
