@@ -1,14 +1,21 @@
 // One visit to the dam, from the greeting to the farewell.
 import ./guide { is_winning }
 import ./life { Life }
+import ./race
 import ./reply { Reply }
 import ./talk {
   Move, Talk, Turn, after_hearing, at_start, differs_only_in_pressure, has_told_every_fact,
   is_backed_up, is_drained, turn_for,
 }
 
-// The bus allows this much longer than the guide needs, for the player to learn the way.
+// The usual bus allows this much longer than the guide needs, for the player to learn the way.
 const spare_minutes = 15
+
+// What the player may ask for, from his arrival to the first bus.
+pub type Minutes = Int where 1 <= it <= 999
+
+// No way was found to win before the bus that was asked for. `least` would be long enough.
+pub data TooSoon { least: Int }
 
 // The player's notes hold his latest hint about each subject, and nothing that he hasn't said.
 pub type Visit {
@@ -46,6 +53,25 @@ pub fn Visit.new(take life: Life) -> Visit {
 
   start = Talk.new(life)
   Visit { talk: start, minutes: bus_time(start) }
+}
+
+// A visit whose first bus the player has chosen.
+pub fn Visit.with_bus(take life: Life, minutes: Minutes) -> Visit {
+  // He starts just as he does with any other bus.
+  claim if succeeds { result.minutes == minutes and at_start(life) == result.talk }
+  claim if succeeds { result.talk.turns == 0 and result.winters == 0 }
+
+  // It can be won before the bus goes.
+  claim if succeeds {
+    any moves: List<Move> { is_winning(result.talk, moves) and moves.size <= minutes }
+  }
+
+  claim terminates
+
+  start = Talk.new(life)
+  least = race.winning_moves(start, minutes).size
+  if least > minutes { fail TooSoon { least } }
+  Visit { talk: start, minutes }
 }
 
 fn bus_time(from: Talk) -> Int { from.turns + guide.winning_moves(from).size + spare_minutes }

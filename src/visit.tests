@@ -103,3 +103,36 @@ test "a winter changes only the gauges and the bus, and each spring can be won" 
     expect guided.is_won() and guided.minutes_left() == 15
   }
 }
+
+test "a chosen bus is refused unless there's a way to catch it" {
+  keeper = life.generate(22717)
+  expect Visit.with_bus(keeper, each(1, 29)) fails TooSoon { least: 30 }
+
+  var state = Visit.with_bus(keeper, 30)
+  for move in race.winning_moves(state.talk, 30) { _ = state.play(move) }
+  expect state.is_won() and state.minutes_left() == 0
+}
+
+test "a chosen bus changes nothing that he says, and only the first bus" (
+  seed: Int,
+  plays: List<Play>,
+  spare: u8,
+) {
+  var usual = Visit.new(life.generate(seed))
+  minutes = usual.minutes - 15 + spare
+  var chosen = Visit.with_bus(usual.talk.life, Minutes.of(minutes) else panic("it's in range"))
+
+  // This one has no bus, so it can keep up with a late one.
+  usual.minutes = Int.max_value()
+  while not chosen.is_over() {
+    at = chosen.talk.turns
+    play = if at == 0 { Play.murmur } else { plays.get(at - 1) else :open_word(u8.wrap(at)) }
+    move = move_for(play, chosen.talk)
+    expect chosen.play(move) == usual.play(move) and screen.notes(chosen) == screen.notes(usual)
+  }
+
+  if chosen.is_won() { return }
+  expect chosen.talk.turns == minutes
+  chosen.pass_winter()
+  expect chosen.minutes_left() == guide.winning_moves(chosen.talk).size + 15
+}
