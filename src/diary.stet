@@ -1,39 +1,52 @@
-// A visit, with a record of how it got there. Only the keeper's number and the record are saved,
-// and reading them plays the visit again. So a diary holds none of his words, and no edit can make
-// it into a visit that couldn't be played.
+// A visit, with a record of how it got there. Only the keeper's number, any chosen bus and the
+// record are saved, and reading them plays the visit again. So a diary holds none of his words, and
+// no edit can make it into a visit that couldn't be played.
 part proofs/diary
 
 import json { Json }
 import ./life
 import ./talk { Move, after_hearing, has_told_every_fact, turn_for }
-import ./visit { Exchange, Visit }
+import ./visit { Exchange, Minutes, Visit }
 
 // A stray word isn't kept, since it may be huge, or a guess at an answer.
 type Entry = murmur | interruption | subject(Int) | stray | winter
 
 // Nothing follows the closing brace, not even a newline, so a diary that's cut short is never
 // valid.
-data SavedDiary { keeper: Int, entries: List<Entry> }
+data SavedDiary { keeper: Int, first_bus: Minutes? = none, entries: List<Entry> }
 
 SavedDiary is Json { is_saved = true }
 
 pub type Diary {
   pub readonly seed: Int,
+  pub readonly first_bus: Minutes?,  // none if it was the keeper's usual one
   pub readonly visit: Visit,
   entries: List<Entry> = [],  // The first is the murmur that stands for his opening.
 }
   // The visit is just what comes of playing the entries by the rules.
-  claim replayed(@seed, @entries) is some(again) and identical(again, @visit)
+  claim replayed(@seed, @first_bus, @entries) is some(again) and identical(again, @visit)
 
-pub fn Diary.new(seed: Int) -> Diary {
-  claim result.seed == seed and result.entries.size == 0 and result.visit.talk.turns == 0
+pub fn Diary.new(seed: Int, first_bus: Minutes? = none) -> Diary {
+  claim if first_bus is none { succeeds }
+  claim if succeeds {
+    result.seed == seed
+      and result.first_bus == first_bus
+      and result.entries.size == 0
+      and result.visit.talk.turns == 0
+  }
 
-  Diary { seed, visit: Visit.new(life.generate(seed)) }
+  Diary { seed, first_bus, visit: begin_visit(seed, first_bus) }
+}
+
+fn begin_visit(seed: Int, first_bus: Minutes?) -> Visit {
+  keeper = life.generate(seed)
+  if first_bus is some(minutes) { Visit.with_bus(keeper, minutes) } else { Visit.new(keeper) }
 }
 
 pub fn Diary.play(edit self, move: Move) -> Exchange {
   proved require is_allowed(@visit, entry_for(move))
   claim @seed == old @seed and @entries == old @entries + [entry_for(move)]
+  claim @first_bus == old @first_bus
 
   // The turn that goes to the screen is the one that he decided, and that the diary will replay.
   claim after_hearing((old @visit).talk, without_word(move)) == @visit.talk
@@ -54,6 +67,7 @@ pub fn Diary.play(edit self, move: Move) -> Exchange {
 pub fn Diary.pass_winter(edit self) {
   proved require is_allowed(@visit, :winter)
   claim @seed == old @seed and @entries == old @entries + [Entry.winter]
+  claim @first_bus == old @first_bus
 
   @entries.push(:winter)
   @visit.pass_winter()
@@ -68,25 +82,34 @@ fn entry_for(move: Move) -> Entry {
   }
 }
 
-pub fn Diary.encode(self) -> Text { json.encode(SavedDiary { keeper: @seed, entries: @entries }) }
+pub fn Diary.encode(self) -> Text {
+  json.encode(SavedDiary { keeper: @seed, first_bus: @first_bus, entries: @entries })
+}
 
 // Returns none unless this is a whole diary, of a visit that could have been played.
 pub fn decode(contents: [u8]) -> Diary? {
   claim if result is some(diary) { diary.visit.talk.turns > 0 }
   claim every saved: SavedDiary {
     if json.spells(contents, saved) and is_playable(saved) {
-      result is some(diary) and diary.seed == saved.keeper and diary.entries == saved.entries
+      result is some(diary)
+        and diary.seed == saved.keeper
+        and diary.first_bus == saved.first_bus
+        and diary.entries == saved.entries
     }
   }
 
   saved = json.decode_saved<SavedDiary>(contents) catch _ { return none }
   if saved.entries.is_empty() { return none }
 
-  var diary = Diary.new(saved.keeper)
+  var diary = Diary.new(saved.keeper, saved.first_bus) catch _ { return none }
   for at, entry in saved.entries {
     invariant diary.seed == saved.keeper and diary.entries == saved.entries[..at]
+    invariant diary.first_bus == saved.first_bus
 
-    proof if is_playable(saved) { start_replays(saved.keeper, saved.entries, at + 1) }
+    proof if is_playable(saved) {
+      start_replays(saved.keeper, saved.first_bus, saved.entries, at + 1)
+    }
+
     if not can_happen(diary.visit, entry) { return none }
     match entry {
       :murmur => _ = diary.play(:murmur)
@@ -100,7 +123,8 @@ pub fn decode(contents: [u8]) -> Diary? {
   diary
 }
 
-// Stepping out and coming back changes nothing, so every later move gets the same turn.
+// Stepping out and coming back changes nothing, so the bus stays put, and every later move gets the
+// same turn.
 pub proof fn comes_back_unchanged(diary: Diary) {
   require diary.visit.talk.turns > 0
 
@@ -108,6 +132,7 @@ pub proof fn comes_back_unchanged(diary: Diary) {
     if decode(contents) returns found {
       found is some(back)
         and back.seed == diary.seed
+        and back.first_bus == diary.first_bus
         and back.entries == diary.entries
         and identical(back.visit, diary.visit)
     }

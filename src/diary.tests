@@ -2,8 +2,8 @@ import ./guide
 import ./helpers { Play, move_for }
 
 // His opening, and then these moves.
-fn after(seed: Int, moves: [Move]) -> Diary {
-  var diary = Diary.new(seed)
+fn after(seed: Int, moves: [Move], first_bus: Minutes? = none) -> Diary {
+  var diary = Diary.new(seed, first_bus)
   for move in [Move.murmur] + moves { _ = diary.play(move) }
   diary
 }
@@ -16,7 +16,7 @@ fn reread(seed: Int, entries: [Entry]) -> Diary? {
 fn is_same(found: Diary?, written: Diary) -> Bool {
   diary = found else return false
   (a, b) = (diary.visit, written.visit)
-  (diary.seed, diary.entries) == (written.seed, written.entries)
+  (diary.seed, diary.first_bus, diary.entries) == (written.seed, written.first_bus, written.entries)
     and (a.minutes, a.winters, a.obstacles, a.leads) == (b.minutes, b.winters, b.obstacles, b.leads)
     and (a.talk.life, a.talk.channels) == (b.talk.life, b.talk.channels)
     and (a.talk.current, a.talk.turns) == (b.talk.current, b.talk.turns)
@@ -29,8 +29,28 @@ test "a diary of this version can always be read" {
   expect diary.encode() == written and is_same(decode(written), diary)
 }
 
-test "a diary reads back as the visit that wrote it" (seed: Int, plays: List<Play>, turns: u8) {
-  var diary = after(seed, [])
+test "so can one with a chosen bus" {
+  written = `{"keeper":7,"first_bus":120,"entries":["murmur",{"subject":2}]}`
+  diary = after(7, [:subject(2)], first_bus: 120)
+  expect diary.encode() == written and is_same(decode(written), diary)
+  expect diary.visit.minutes_left() == 118
+}
+
+test "a diary can't have a bus that couldn't have been chosen" {
+  (minutes, is_read) =
+    each(("30", true), ("999", true), ("29", false), ("0", false), ("1000", false), ("40.5", false))
+  written = "\{\"keeper\":22717,\"first_bus\":{minutes},\"entries\":[\"murmur\"]}"
+  expect (decode(written) is not none) == is_read
+}
+
+test "a diary reads back as the visit that wrote it" (
+  seed: Int,
+  plays: List<Play>,
+  turns: u8,
+  spare: u8?,
+) {
+  guided = Diary.new(seed).visit.minutes - 15
+  var diary = after(seed, [], spare.map(more => Minutes.of(guided + more) else panic("too late")))
   for at in 0..Int(turns) {
     if diary.visit.is_won() { break }
     if diary.visit.is_over() {

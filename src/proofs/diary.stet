@@ -11,9 +11,9 @@ spec fn is_allowed(visit: Visit, entry: Entry) -> Bool {
 }
 
 // The visit that these entries make, or none if any of them isn't allowed.
-spec fn replayed(seed: Int, entries: [Entry]) -> Visit? {
-  last = entries.last() else return on_arrival(seed)
-  before = try replayed(seed, entries[..entries.size - 1])
+spec fn replayed(seed: Int, first_bus: Minutes?, entries: [Entry]) -> Visit? {
+  last = entries.last() else return on_arrival(seed, first_bus)
+  before = try replayed(seed, first_bus, entries[..entries.size - 1])
   if not is_allowed(before, last) { return none }
   match last {
     :murmur => after_move(before, :murmur)
@@ -25,15 +25,17 @@ spec fn replayed(seed: Int, entries: [Entry]) -> Visit? {
 }
 
 spec fn is_playable(saved: SavedDiary) -> Bool {
-  saved.entries.size > 0 and replayed(saved.keeper, saved.entries) is not none
+  saved.entries.size > 0 and replayed(saved.keeper, saved.first_bus, saved.entries) is not none
 }
 
 // If some entries can be played, then so can the first few.
-proof fn start_replays(seed: Int, entries: [Entry], count: Int) {
-  require 0 <= count <= entries.size, replayed(seed, entries) is not none
-  claim replayed(seed, entries[..count]) is not none
+proof fn start_replays(seed: Int, first_bus: Minutes?, entries: [Entry], count: Int) {
+  require 0 <= count <= entries.size, replayed(seed, first_bus, entries) is not none
+  claim replayed(seed, first_bus, entries[..count]) is not none
 
-  if count < entries.size { start_replays(seed, entries[..entries.size - 1], count) }
+  if count < entries.size {
+    start_replays(seed, first_bus, entries[..entries.size - 1], count)
+  }
 }
 
 spec fn without_word(move: Move) -> Move {
@@ -41,7 +43,10 @@ spec fn without_word(move: Move) -> Move {
 }
 
 // These three are only for claims, to which a call that doesn't return gives none.
-fn on_arrival(seed: Int) -> Visit? { Visit.new(life.generate(seed)) }
+fn on_arrival(seed: Int, first_bus: Minutes?) -> Visit? {
+  minutes = first_bus else return Visit.new(life.generate(seed))
+  Visit.with_bus(life.generate(seed), minutes) catch _ { return none }
+}
 
 fn after_move(visit: Visit, move: Move) -> Visit? {
   proved require visit.talk.turns < visit.minutes
