@@ -2,13 +2,20 @@
 import io
 import system { FsError }
 import ./diary { Diary }
+import ./visit { Minutes }
 
 pub type DiaryFile {
   path: Path,
   contents: List<u8>?,  // as this run last read or wrote it, or none if there's no file yet
 }
 
-pub type Trouble = unreadable | other_keeper(kept: Int, asked: Int) | changed | not_undone(FsError)
+pub type Trouble =
+  | unreadable
+  | other_keeper(kept: Int, asked: Int)
+  | other_bus(kept: Minutes?, asked: Minutes)
+  | changed
+  | not_undone(FsError)
+
 pub data Refusal { file: Text, trouble: Trouble }
 
 pub Refusal is Shown {
@@ -16,6 +23,8 @@ pub Refusal is Shown {
     match @trouble {
       :unreadable => "{@file}: can't be read as a whole diary"
       :other_keeper(kept, asked) => "{@file}: is a diary of keeper {kept}, not of keeper {asked}"
+      :other_bus(none, asked) => "{@file}: was begun without --minutes, not with {asked}"
+      :other_bus(some(kept), asked) => "{@file}: was begun with --minutes {kept}, not with {asked}"
       :changed => "{@file}: has been changed by another run or program"
       :not_undone(reason) => "{@file}: {reason}, and it may hold a turn that wasn't printed"
     }
@@ -31,14 +40,21 @@ pub fn DiaryFile.open(path: Path) -> DiaryFile {
   DiaryFile { path, contents: io.read(path) }
 }
 
-// Returns none if there's no file yet. `seed` is the keeper that the player asked for, if any.
-pub fn DiaryFile.diary(self, seed: Int?) -> Diary? {
+// Returns none if there's no file yet. `seed` and `minutes` are the keeper and the first bus that
+// the player asked for, if any.
+pub fn DiaryFile.diary(self, seed: Int?, minutes: Minutes?) -> Diary? {
   claim if succeeds and result is some(kept) {
-    kept.visit.talk.turns > 0 and (seed is none or seed == kept.seed)
+    kept.visit.talk.turns > 0
+      and (seed is none or seed == kept.seed)
+      and (minutes is none or minutes == kept.first_bus)
   }
 
   kept = diary.decode(try @contents) else fail @refusal(:unreadable)
   if seed is some(asked) and asked != kept.seed { fail @refusal(:other_keeper(kept.seed, asked)) }
+  if minutes is some(asked) and minutes != kept.first_bus {
+    fail @refusal(:other_bus(kept.first_bus, asked))
+  }
+
   kept
 }
 

@@ -1,4 +1,4 @@
-// dam-keeper [--seed N] [--diary FILE]
+// dam-keeper [--seed N] [--minutes N] [--diary FILE]
 //
 // Reads the player's lines and prints the keeper's. Only this module and diary_file use ports.
 import cli
@@ -8,17 +8,21 @@ import ./diary { Diary }
 import ./diary_file { DiaryFile }
 import ./input
 import ./screen
+import ./visit { Minutes, TooSoon }
 
 // A fresh seed is below this, so that it's easy to type again.
 const fresh_seeds = 100_000
 
 // Steer a lonely dam keeper's monologue with an occasional word.
 data Options {
-  seed: Int?,        // visit keeper N, who always has the same life
-  diary: cli.File?,  // keep the visit in FILE, or take up the one that's there
+  seed: Int?,         // visit keeper N, who always has the same life
+  minutes: Minutes?,  // the first bus leaves N minutes after you arrive, if that's time to win
+  diary: cli.File?,   // keep the visit in FILE, or take up the one that's there
 }
 
-Options is cli.Cli { seed as "--seed N", diary as "--diary FILE" }
+Options is cli.Cli {
+  seed as "--seed N", minutes as "--minutes N", diary as "--diary FILE"
+}
 
 fn play(options: Options) {
   // Without --diary, no file is touched.
@@ -27,10 +31,10 @@ fn play(options: Options) {
 
   var file: DiaryFile? = none
   if options.diary is some(named) { file = DiaryFile.open(named.path()) }
-  var diary = if file?.diary(options.seed) is some(kept) {
+  var diary = if file?.diary(options.seed, options.minutes) is some(kept) {
     come_back(edit file, kept)
   } else {
-    arrive(edit file, options.seed else Random.below(fresh_seeds))
+    arrive(edit file, options.seed else Random.below(fresh_seeds), options.minutes)
   }
 
   if diary.visit.is_over() { return }
@@ -55,10 +59,10 @@ fn play(options: Options) {
   io.write_stdout("\n{if file is none { screen.walking_out() } else { screen.stepping_out() }}")
 }
 
-fn arrive(edit file: DiaryFile?, seed: Int) -> Diary {
+fn arrive(edit file: DiaryFile?, seed: Int, minutes: Minutes?) -> Diary {
   claim if succeeds { result.visit.talk.turns > 0 }
 
-  var diary = Diary.new(seed)
+  var diary = Diary.new(seed, minutes)
   greeting = screen.arrival(diary.visit, seed)
   opening = diary.play(:murmur)
   save_and_print(edit file, diary, greeting + screen.exchange(diary.visit, opening))
@@ -100,7 +104,12 @@ fn save_and_print(edit file: DiaryFile?, diary: Diary, text: Str) {
 
 fn main() -> u8 {
   options = cli.read<Options>("dam-keeper") catch e { return cli.report(e) }
-  play(options) catch e { return io.report(1, "dam-keeper: {e}") }
+  play(options) catch e {
+    TooSoon(bus) = e else return io.report(1, "dam-keeper: {e}")
+    return cli.report(
+      cli.invalid("dam-keeper", "--minutes has to be at least {bus.least}, to leave time to win")
+    )
+  }
 
   0
 }

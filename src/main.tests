@@ -633,3 +633,123 @@ test "stepping out after every move changes no turn, in any season" (seed: u16, 
     expect stayed.winters <= 2
   })
 }
+
+test "--minutes sets the bus, and changes nothing else that's printed" with scenarios {
+  typed = "padlock\nmm\npruitt\nhelp\nquit\n"
+  with_game(() => {
+    var expected = run_command("--seed 7", input: typed)
+    for turn in 1..=4 {
+      expected.stdout = expected.stdout.replace("Bus in {62 - turn} ", "Bus in {120 - turn} ")
+    }
+
+    expect expected.stdout.count("Bus in 11") == 4
+    expect run_command("--seed 7 --minutes 120", input: typed) == expected
+  })
+}
+
+test "a chosen bus is caught as the usual one is" with scenarios {
+  words = "mm mm mm helmet mm mm mm library mm mm mm siren mm mm mm parrot quarry mm mm mm "
+    + "barometer mm mm mm padlock mm mm mm helmet crank mm mm mm"
+  typed = words.replace(" ", "\n")
+  (minutes, margin) = each((40, "with 6 minutes to spare"), (34, "as it pulls away"))
+  with_game(() => {
+    usual = run_command("--seed 68", input: typed).stdout.cut_text("(You write down: nineteen").1
+    run = run_command("--seed 68 --minutes {minutes}", input: typed)
+    expect run.exit_code == 0 and run.stdout.contains("You catch the bus {margin}.")
+    expect run.stdout.ends_with((usual else "?").replace("with 15 minutes to spare", margin))
+  })
+}
+
+test "--minutes has to be a whole number from 1 to 999" with scenarios {
+  minutes = each("0", "-5", "1000", "99999999999999999999", "60.5", "goose", "")
+  with_game(() => {
+    run = run_command("--seed 7 --diary dam.diary --minutes={minutes}", input: "mm\n")
+    expect run.exit_code == 2 and run.stdout == "" and run.stderr.contains("--minutes")
+    expect read_file("dam.diary") is none
+
+    expect with_diary("--seed 7 --minutes 999", "").contains("Bus in 998 min.")
+    kept = read_file("dam.diary")
+    expect run_command("--seed 7 --diary dam.diary --minutes={minutes}", input: "mm\n") == run
+    expect read_file("dam.diary") == kept
+  })
+}
+
+fn too_soon(least: Int) -> CommandResult {
+  CommandResult {
+    exit_code: 2,
+    stderr: "dam-keeper: --minutes has to be at least {least}, to leave time to win (see --help)\n",
+  }
+}
+
+test "a bus that can't be caught is refused, with the soonest that can" with scenarios {
+  with_game(() => {
+    expect run_command("--seed 68 --diary dam.diary --minutes {each(1, 32)}") == too_soon(33)
+    expect read_file("dam.diary") is none
+    expect with_diary("--seed 68 --minutes 33", "").contains("Bus in 32 min.")
+    expect with_diary("", "").contains("Bus in 32 min.")
+  })
+}
+
+test "a diary keeps the chosen bus, and the spring's is timed as ever" with scenarios {
+  again = each("", "--seed 68 --minutes 44")
+  words = two_facts.words().list()
+  with_game(() => {
+    first = with_diary("--seed 68 --minutes 44", words[..4].join(" "))
+    expect first.contains("Bus in 43 min. He's on: PARROT") and first.contains("Bus in 39 min.")
+
+    second = with_diary(again, words[4..43].join(" "))
+    expect second.contains("Bus in 39 min. He's on: HELMET, 1 of 4 told")
+    expect second.count("\n> ") == 39 and second.ends_with("TO BE CONTINUED\n")
+
+    spring = with_diary(again, "mm")
+    expect spring.contains("You hide in the spare room until spring.")
+    expect spring.contains("Bus in 26 min. He's on: EZRA, 1 of 4 told")
+    expect with_diary(again, "").contains("Bus in 25 min. He's on: CHAPEL, 3 of 4 told")
+  })
+}
+
+test "another first bus than the diary's is refused, in any season" with scenarios {
+  // Keeper 68's usual bus is at 49 minutes too, so the same moves do for both.
+  (begun, how) = each(("--minutes 49", "with --minutes 49"), ("", "without --minutes"))
+  with_game(() => {
+    // These leave the visit under way, at a missed bus, in the spring, and won.
+    for words in ["", two_facts, "mm", "wait cyril crank mm mm mm wait"] {
+      _ = with_diary("--seed 68 {begun}", words)
+      kept = read_file("dam.diary")
+      for minutes in [1, if begun.is_empty() { 49 } else { 48 }, 90] {
+        expect run_command("--diary dam.diary --minutes {minutes}", input: "mm\n")
+          == refusal("dam.diary", "was begun {how}, not with {minutes}")
+        expect read_file("dam.diary") == kept
+      }
+    }
+
+    expect with_diary(begun, "").ends_with("nineteen turns\n\nTHE END\n")
+  })
+}
+
+test "a diary from before --minutes goes on with the usual bus" with scenarios {
+  entries = `"murmur",{"subject":20},{"subject":8},{"subject":4},"stray"`
+  with_game(() => {
+    write_file("dam.diary", "\{\"keeper\":7,\"entries\":[{entries}]}")
+    text = with_diary("", "wait")
+    expect text.contains("Bus in 57 min. He's on: PRUITT, 2 of 4 told")
+    expect text.contains("Bus in 56 min. He's on: CREAMERY, 4 of 4 told")
+    expect read_file("dam.diary") == "\{\"keeper\":7,\"entries\":[{entries},\"interruption\"]}"
+  })
+}
+
+test "of two runs that begin a diary at once with different buses, one is refused" with scenarios {
+  with_game(() => {
+    runs = simulate(only: [], () => {
+      tasks.map_index(2, at => run_command("--seed 7 --diary dam.diary --minutes {100 + at}"))
+    })
+
+    kept = runs.find_where(run => run.exit_code == 0) else panic("one of them gets the diary")
+    expect runs[1 - kept].exit_code == 1 and runs[1 - kept].stdout == ""
+    expect with_diary("", "").contains("Bus in {99 + kept} min.")
+  })
+}
+
+test "--help tells of --minutes" with scenarios {
+  with_game(() => { expect run_command("--help").stdout.contains("--minutes N") })
+}
