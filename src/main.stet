@@ -6,12 +6,20 @@ import io
 import unix { Terminal }
 import ./diary { Diary }
 import ./diary_file { DiaryFile }
+import ./guide
 import ./input
+import ./life
 import ./screen
+import ./talk { Talk }
 import ./visit { Minutes, TooSoon }
 
 // A fresh seed is below this, so that it's easy to type again.
 const fresh_seeds = 100_000
+
+// For an early bus, this many fresh keepers are tried, and then the quickest of them all, who can
+// be won in 30 minutes.
+const keepers_tried = 1000
+const quickest_keeper = 22717
 
 // Steer a lonely dam keeper's monologue with an occasional word.
 data Options {
@@ -34,7 +42,7 @@ fn play(options: Options) {
   var diary = if file?.diary(options.seed, options.minutes) is some(kept) {
     come_back(edit file, kept)
   } else {
-    arrive(edit file, options.seed else Random.below(fresh_seeds), options.minutes)
+    arrive(edit file, options.seed else fresh_seed(options.minutes), options.minutes)
   }
 
   if diary.visit.is_over() { return }
@@ -57,6 +65,17 @@ fn play(options: Options) {
   }
 
   io.write_stdout("\n{if file is none { screen.walking_out() } else { screen.stepping_out() }}")
+}
+
+// Picks a keeper who can be won before the player's bus, if there is one.
+fn fresh_seed(minutes: Minutes?) -> Int {
+  limit = minutes else return Random.below(fresh_seeds)
+  for _ in 0..keepers_tried {
+    seed = Random.below(fresh_seeds)
+    if guide.winning_moves(Talk.new(life.generate(seed))).size <= limit { return seed }
+  }
+
+  quickest_keeper
 }
 
 fn arrive(edit file: DiaryFile?, seed: Int, minutes: Minutes?) -> Diary {

@@ -690,6 +690,24 @@ test "a bus that can't be caught is refused, with the soonest that can" with sce
   })
 }
 
+test "without --seed, the keeper is one who can be won in the time" with scenarios {
+  minutes = each(30, 40, 50, 999)
+  with_game(() => {
+    run = run_command("--minutes {minutes}")
+    seed = run.stdout.lines()[0].trim_prefix("THE DAM KEEPER TALKS (keeper ").trim_suffix(")")
+    expect run.exit_code == 0 and run.stdout.contains("Bus in {minutes - 1} min.")
+    expect run_command("--seed {seed} --minutes {minutes}") == run
+  })
+}
+
+test "without --seed, the keeper still varies, and a bus is refused if none would do"
+    with scenarios {
+  with_game(() => {
+    expect Set.of(List.filled_by(3, _ => run_command("--minutes 50").stdout)).size > 1
+    expect run_command("--minutes 29") == too_soon(30)
+  })
+}
+
 test "a diary keeps the chosen bus, and the spring's is timed as ever" with scenarios {
   again = each("", "--seed 68 --minutes 44")
   words = two_facts.words().list()
