@@ -26,6 +26,9 @@ pub type Diary {
   // The visit is just what comes of playing the entries by the rules.
   claim replayed(@seed, @first_bus, @entries) is some(again) and identical(again, @visit)
 
+  // Until a winter has passed, the bus is the one that the player chose.
+  claim if @first_bus is some(chosen) and @visit.winters == 0 { @visit.minutes == chosen }
+
 pub fn Diary.new(seed: Int, first_bus: Minutes? = none) -> Diary {
   claim if first_bus is none { succeeds }
   claim if succeeds {
@@ -100,6 +103,10 @@ pub fn decode(contents: [u8]) -> Diary? {
 
   saved = json.decode_saved<SavedDiary>(contents) catch _ { return none }
   if saved.entries.is_empty() { return none }
+
+  proof if is_playable(saved) {
+    start_replays(saved.keeper, saved.first_bus, saved.entries, 0)
+  }
 
   var diary = Diary.new(saved.keeper, saved.first_bus) catch _ { return none }
   for at, entry in saved.entries {

@@ -81,6 +81,11 @@ fn fresh_seed(minutes: Minutes?) -> Int {
 fn arrive(edit file: DiaryFile?, seed: Int, minutes: Minutes?) -> Diary {
   claim if succeeds { result.visit.talk.turns > 0 }
 
+  // The bus is the one that was asked for, and his opening takes the first minute.
+  claim if succeeds and minutes is some(asked) {
+    result.first_bus == asked and result.visit.minutes - result.visit.talk.turns == asked - 1
+  }
+
   var diary = Diary.new(seed, minutes)
   greeting = screen.arrival(diary.visit, seed)
   opening = diary.play(:murmur)
@@ -94,6 +99,11 @@ fn come_back(edit file: DiaryFile?, take kept: Diary) -> Diary {
   // A winter passes just when the bus was missed.
   claim if succeeds {
     result.visit.winters == kept.visit.winters + if kept.visit.has_missed_bus() { 1 } else { 0 }
+  }
+
+  // Short of that, coming back doesn't move the bus.
+  claim if succeeds and not kept.visit.has_missed_bus() {
+    result.visit.minutes == kept.visit.minutes
   }
 
   // Nothing else changes the file, so a diary that's won stays as it is.

@@ -66,6 +66,9 @@ pub fn Visit.with_bus(take life: Life, minutes: Minutes) -> Visit {
     any moves: List<Move> { is_winning(result.talk, moves) and moves.size <= minutes }
   }
 
+  // It's never refused if it's no more than fifteen minutes before the usual one.
+  claim if minutes >= Visit.new(life).minutes - 15 { succeeds }
+
   claim terminates
 
   start = Talk.new(life)
@@ -106,6 +109,24 @@ pub fn Visit.play(edit self, move: Move) -> Exchange {
   if said is some(:not_before(subject, obstacle)) { @obstacles[subject] = obstacle }
   if said is some(:comes_into(subject, tale)) { @leads[subject] = tale }
   Exchange { move, reply: said, turn }
+}
+
+// Whenever the bus goes, and however many have gone, he makes the same of a move until then.
+pub proof fn bus_changes_nothing_said(a: Visit, b: Visit, move: Move) {
+  require identical(a.talk, b.talk), a.talk.turns < a.minutes, b.talk.turns < b.minutes
+
+  claim if outcome(a, move) returns one {
+    if outcome(b, move) returns other { identical(one, other) }
+  }
+}
+
+// This is only for that claim.
+fn outcome(visit: Visit, move: Move) -> (Exchange, Talk) {
+  proved require visit.talk.turns < visit.minutes
+
+  var next = copy visit
+  said = next.play(move)
+  (said, next.talk)
 }
 
 // The player stays on after a missed bus, until the spring.
