@@ -20,7 +20,6 @@ pub fn winning_moves(start: Talk, limit: Int) -> List<Move> {
   var best = guide.winning_moves(start)
   var attempts: List<Attempt> = [Attempt { moves: [], talk: start, length: best.size }]
   for turn in 1..best.size {
-    invariant is_winning(start, best) and best.size <= guide.winning_moves(start).size
     invariant every attempt in attempts { is_real(start, attempt) }
 
     if best.size <= max(limit, turn) { break }
@@ -28,9 +27,6 @@ pub fn winning_moves(start: Talk, limit: Int) -> List<Move> {
     // Of the attempts that have got him equally far, only the first is followed.
     var next = List<Attempt>(), places = Set<(Int, List<Size>)>()
     for attempt in attempts {
-      invariant is_winning(start, best) and best.size <= guide.winning_moves(start).size
-      invariant every kept in next { is_real(start, kept) }
-
       for move in choices(attempt.talk) {
         invariant is_winning(start, best) and best.size <= guide.winning_moves(start).size
         invariant every kept in next { is_real(start, kept) }
