@@ -32,6 +32,15 @@ done
 
 grep -qx "It has only taken you $winters winters." out || fail "expected $winters winters"
 
+# The latest bus that can be chosen goes after just 999 turns, and a diary of them all reads back.
+rm long.diary
+yes mm | head -n 7 | "$PROGRAM" --seed 1 --minutes 999 --diary long.diary > out
+stall station goose
+[ "$(grep -c '^> ' out)" -eq 991 ] && [ "$(tail -n 1 out)" = 'TO BE CONTINUED' ] ||
+  fail "the bus didn't go after 999 minutes"
+"$PROGRAM" --minutes 999 --diary long.diary < /dev/null > out
+grep -q 'until spring' out || fail "the spring didn't come"
+
 # Whenever the kill comes, the diary has the last printed turn, or the one after it. Keeper 7's bus
 # is 62 minutes off, and these turns stop short of it.
 minutes() { sed -n 's/.*Bus in \([0-9]*\) min.*/\1/p' "$1" | tail -n 1; }

@@ -35,6 +35,14 @@ expect_text 'You step out for some air.'
 "$PROGRAM" --diary dam.diary < /dev/null > out
 expect_text "Bus in 60 min. He's on: PRUITT"
 
+# The guide is slowest with this keeper. A bus that's too soon is refused, with one that will do.
+status=0
+"$PROGRAM" --seed 34452 --minutes 1 < /dev/null > printed 2> out || status=$?
+[ "$status" -eq 2 ] && [ ! -s printed ] || { echo "one minute wasn't refused"; exit 1; }
+least=$(sed -n 's/.*--minutes has to be at least \([0-9]*\),.*/\1/p' out)
+"$PROGRAM" --seed 34452 --minutes "$least" < /dev/null > out
+expect_text "Bus in $((least - 1)) min."
+
 # A folder, a pipe or a device is refused, and not read forever.
 mkdir folder
 mkfifo pipe
