@@ -7,6 +7,7 @@ Every story that you cut off builds up pressure, and bursts out later.
     stet build                  # writes tmp/main
     tmp/main                    # a new keeper
     tmp/main --seed 7           # the same keeper each time
+    tmp/main --minutes 120      # say when the bus goes
     tmp/main --diary dam.diary  # a visit that you can put down
 
 ## How to play
@@ -30,18 +31,31 @@ Start by asking for one of the things under `Need`. Hear out the stories that st
 through the others, and watch the gauges. When one is full, that story bursts out whatever you say,
 and then only `wait` will stop it.
 
+## Choosing the bus
+With `--minutes N`, the first bus leaves N minutes after you arrive, and his opening takes the first
+of them. N is a whole number from 1 to 999. It doesn't change what he says, or a spring's bus.
+
+Every visit can be won, so the game takes a second or two to look for a way to catch an early bus.
+If it finds none, it exits with 2 and tells you the least N that would do. That's typically about
+45, and it's 44 for keeper 7. The search can miss the very quickest way. Without `--seed`, the game
+picks a keeper who can be won in the time, so any N from 30 will do, though the tightest races are
+nearly always with the same keeper.
+
 ## Keeping a diary
 With `--diary FILE`, each turn is saved before it's printed. Quit when you like, and run the same
 command to go on from the same word. If you miss the bus, the next run begins the spring. Every
 story that's cut off has filled up over the winter, there's a new bus, and all else is as you left
-it. Once you've won, a run just shows the form.
+it. Once you've won, a run just shows the form. The diary keeps the bus, so you needn't give
+`--minutes` again.
 
-FILE holds the keeper's number and your moves, and none of his words. Each run plays those moves
-again, which takes about a second for 10,000 winters. So a change to the tales or the rules would
-change the visits in old diaries too, or get them refused.
+FILE holds the keeper's number, any `--minutes` and your moves, and none of his words. Each run
+checks that bus and plays those moves again, which takes about a second for 10,000 winters. So a
+change to the tales, the rules or the search for a quick win would change the visits in old diaries
+too, or get them refused.
 
 The game exits with 1 and leaves FILE alone if it isn't a whole diary, is another keeper's than
-`--seed` names, can't be written, or has been changed by another run in the meantime.
+`--seed` names, wasn't begun with the `--minutes` that you give, can't be written, or has been
+changed by another run in the meantime.
 
 ## What's proved
 These hold for every life and every move. They're about what he decides, and stop short of the words
@@ -80,18 +94,27 @@ that are printed. None of them rules out a panic.
 - A visit is won just when every fact's story has been told, and over just when it's won or the bus
   has gone. A turn takes one minute, and none is taken after the bus.
 - Making a life, timing the bus and deciding a turn never loop forever.
-- Every visit that starts has moves that get every fact told with 15 minutes to spare. They needn't
-  be the quickest, so this doesn't say that the bus is ever hard to catch.
+- Every visit that starts with the usual bus has moves that get every fact told with 15 minutes to
+  spare. They needn't be the quickest, so this doesn't say that the bus is ever hard to catch.
+
+**A bus that you choose** (src/visit.stet, src/race.stet, src/diary.stet and src/main.stet)
+- Until a winter passes, the bus is N minutes after your arrival. His opening takes the first.
+- Every visit that starts with it has moves that get every fact told within N minutes.
+- A keeper's bus is never too soon if it's at most 15 minutes before his usual one.
+- He starts in the same way whatever N is, and gives each move the same turn and the same reply.
 
 **The winter** (src/talk.stet, src/visit.stet and src/main.stet)
-- Coming back passes one winter if the bus was missed, and otherwise none.
+- Coming back passes one winter if the bus was missed. Otherwise it passes none, and doesn't move
+  the bus.
 - A winter adds 12 to each story that's cut off, which fills it, and nothing to any other. His place
   in each story, how often it was cut off, any flood, his hints and the count of turns that rotates
   his wordings all stay as they were.
 - Every spring that starts has moves that get every fact told with 15 minutes to spare.
 
 **The diary** (src/diary.stet and src/main.stet)
-- What's written for a visit reads back as that very visit, so later moves get the same turns.
+- What's written for a visit reads back as that very visit, so the bus is the same and later moves
+  get the same turns.
+- A diary is only taken up with `--minutes` if it was begun with the same N.
 - Whatever FILE holds, it's either refused or is a visit played by the rules: his opening first, no
   move after the bus or a win, and a winter only after a missed bus.
 - Coming back writes nothing unless a winter passes. Without `--diary`, no file is opened or
@@ -101,6 +124,9 @@ that are printed. None of them rules out a panic.
 The bus is timed at each start, and after each winter, by playing that life through. If a fact
 couldn't be reached, the game would stop with a panic before its first line. It would do the same if
 you asked for a subject that had no way to it. That neither happens is only tested.
+
+An early bus is checked against the quickest win that's found, each time that a visit starts or its
+diary is read.
 
 ## What's only tested
 - That a life has three facts, each with stories in its way, and that every subject can be reached.
@@ -115,6 +141,10 @@ you asked for a subject that had no way to it. That neither happens is only test
 - That his hints are true as he words them, `wait` always has somewhere to send him in a flood,
   murmuring gets every story told in the end, and a full story soon gets its turn among other full
   ones.
+- That the search finds quicker wins than the usual bus is timed by, that the N in its refusal will
+  do, and that a keeper is picked to suit N.
+- That a bad `--minutes` is refused before any diary is made or changed, and that N changes no
+  printed word but the times.
 - That a newcomer who follows his hints usually wins, and a player who never steers seldom does.
 - That every turn and winter is in FILE before it's printed, and that a kill, a power cut, a failing
   disk or a second run loses no printed turn and never damages FILE.
