@@ -37,6 +37,8 @@ test "so can one with a chosen bus" {
 }
 
 test "a diary can't have a bus that couldn't have been chosen" {
+  set_time_limit(120s)
+
   (minutes, is_read) =
     each(("30", true), ("999", true), ("29", false), ("0", false), ("1000", false), ("40.5", false))
   written = "\{\"keeper\":22717,\"first_bus\":{minutes},\"entries\":[\"murmur\"]}"

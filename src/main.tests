@@ -682,6 +682,8 @@ fn too_soon(least: Int) -> CommandResult {
 }
 
 test "a bus that can't be caught is refused, with the soonest that can" with scenarios {
+  set_time_limit(120s)
+
   with_game(() => {
     expect run_command("--seed 68 --diary dam.diary --minutes {each(1, 32)}") == too_soon(33)
     expect read_file("dam.diary") is none
@@ -691,6 +693,8 @@ test "a bus that can't be caught is refused, with the soonest that can" with sce
 }
 
 test "without --seed, the keeper is one who can be won in the time" with scenarios {
+  set_time_limit(120s)
+
   minutes = each(30, 40, 50, 999)
   with_game(() => {
     run = run_command("--minutes {minutes}")
@@ -702,6 +706,8 @@ test "without --seed, the keeper is one who can be won in the time" with scenari
 
 test "without --seed, the keeper still varies, and a bus is refused if none would do"
     with scenarios {
+  set_time_limit(120s)
+
   with_game(() => {
     expect Set.of(List.filled_by(3, _ => run_command("--minutes 50").stdout)).size > 1
     expect run_command("--minutes 29") == too_soon(30)

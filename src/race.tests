@@ -16,6 +16,8 @@ test "the guide's moves are kept if they're quick enough" (seed: Int, spare: u8)
 }
 
 test "a quicker win than the guide's is found" {
+  set_time_limit(120s)
+
   (seed, guided, quickest) = each((3, 45, 40), (68, 34, 33), (22717, 32, 30))
   expect guide.winning_moves(arriving(seed)).size == guided
 

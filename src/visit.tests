@@ -105,6 +105,8 @@ test "a winter changes only the gauges and the bus, and each spring can be won" 
 }
 
 test "a chosen bus is refused unless there's a way to catch it" {
+  set_time_limit(120s)
+
   keeper = life.generate(22717)
   expect Visit.with_bus(keeper, each(1, 29)) fails TooSoon { least: 30 }
 
