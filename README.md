@@ -36,10 +36,10 @@ With `--minutes N`, the first bus leaves N minutes after you arrive, and his ope
 of them. N is a whole number from 1 to 999. It doesn't change what he says, or a spring's bus.
 
 Every visit can be won, so the game takes a second or two to look for a way to catch an early bus.
-If it finds none, it exits with 2 and tells you the least N that would do. That's typically about
-45, and it's 44 for keeper 7. The search can miss the very quickest way. Without `--seed`, the game
-picks a keeper who can be won in the time, so any N from 30 will do, though the tightest races are
-nearly always with the same keeper.
+If it finds none, it exits with 2 and tells you the least N that it will accept. That's typically
+about 45, and it's 44 for keeper 7. The search often misses the quickest way by a minute or two, and
+sometimes by more. Without `--seed`, the game picks a keeper who can be won in the time, so any N
+from 30 will do, though the tightest races are nearly always with the same keeper.
 
 ## Keeping a diary
 With `--diary FILE`, each turn is saved before it's printed. Quit when you like, and run the same
@@ -59,7 +59,8 @@ changed by another run in the meantime.
 
 ## What's proved
 These hold for every life and every move. They're about what he decides, and stop short of the words
-that are printed. None of them rules out a panic.
+that are printed. None of them rules out a panic. It's only tested that your options and moves reach
+the proved code as you typed them, and that a diary's text gets into FILE and back out.
 
 **Which passage he tells next** (src/talk.stet)
 - He changes the subject only to something that he has named in the story he's leaving, or as a
@@ -76,9 +77,9 @@ that are printed. None of them rules out a panic.
 - A flood begins only with a burst, and lasts just until its story ends or is cut off.
 
 **What your move does, unless something bursts** (src/talk.stet)
-- Outside a flood, he obeys a word for a story that was cut off, or for one that he has just named
-  and that waits for no other.
-- After a murmur or any other word, he carries on with a story that isn't finished.
+- Outside a flood, he obeys a word for a story that was cut off. He also obeys one for a subject
+  that he has named in this story, once the stories in its way are finished.
+- After a murmur or any other word, he carries on with his story, unless it has ended.
 - `wait` sends him back to the story that was cut off last, even in a flood.
 - When his story has ended and you don't steer, or you say `wait` with nothing cut off, he takes
   another if any is open. He prefers a new story, then one that was cut off, then a fact, and then a
@@ -94,29 +95,32 @@ that are printed. None of them rules out a panic.
 - A visit is won just when every fact's story has been told, and over just when it's won or the bus
   has gone. A turn takes one minute, and none is taken after the bus.
 - Making a life, timing the bus and deciding a turn never loop forever.
-- Every visit that starts with the usual bus has moves that get every fact told with 15 minutes to
-  spare. They needn't be the quickest, so this doesn't say that the bus is ever hard to catch.
+- With the usual bus, a player who knows the whole life can win with 15 minutes to spare. There may
+  be quicker ways, so this doesn't say that the bus is ever hard to catch.
 
 **A bus that you choose** (src/visit.stet, src/race.stet, src/diary.stet and src/main.stet)
 - Until a winter passes, the bus is N minutes after your arrival. His opening takes the first.
-- Every visit that starts with it has moves that get every fact told within N minutes.
-- A keeper's bus is never too soon if it's at most 15 minutes before his usual one.
-- He starts in the same way whatever N is, and gives each move the same turn and the same reply.
+- If the game accepts N, a player who knows the whole life can win in that time. That's because it
+  checks at every start, and refuses N unless it finds such a win.
+- A bus isn't refused as too soon unless it's more than 15 minutes before the keeper's usual one. An
+  earlier one may be refused even though it could be caught.
+- Whatever N is, a keeper starts in the same way, and gives each move the same turn and reply.
 
 **The winter** (src/talk.stet, src/visit.stet and src/main.stet)
 - Coming back passes one winter if the bus was missed. Otherwise it passes none, and doesn't move
   the bus.
-- A winter adds 12 to each story that's cut off, which fills it, and nothing to any other. His place
-  in each story, how often it was cut off, any flood, his hints and the count of turns that rotates
-  his wordings all stay as they were.
-- Every spring that starts has moves that get every fact told with 15 minutes to spare.
+- A winter adds 12 to the gauge of each story that's cut off, which fills it, and nothing to any
+  other. It takes no turn. His place in each story, how often it was cut off, any flood and his
+  hints all stay as they were.
+- In every spring, a player who knows the whole life can win with 15 minutes to spare.
 
-**The diary** (src/diary.stet and src/main.stet)
-- What's written for a visit reads back as that very visit, so the bus is the same and later moves
-  get the same turns.
+**The diary** (src/diary.stet, src/diary_file.stet and src/main.stet)
+- In the same version of the game, a diary's text reads back as the very visit that it was made
+  from. So the bus is the same, and later moves get the same turns.
 - A diary is only taken up with `--minutes` if it was begun with the same N.
-- Whatever FILE holds, it's either refused or is a visit played by the rules: his opening first, no
-  move after the bus or a win, and a winter only after a missed bus.
+- However FILE has been edited, a visit that's taken up from it was played by the rules: his opening
+  first, no move after the bus or a win, and a winter only after a missed bus. That any other file
+  is refused and left alone is only tested.
 - Coming back writes nothing unless a winter passes. Without `--diary`, no file is opened or
   written.
 
@@ -125,8 +129,8 @@ The bus is timed at each start, and after each winter, by playing that life thro
 couldn't be reached, the game would stop with a panic before its first line. It would do the same if
 you asked for a subject that had no way to it. That neither happens is only tested.
 
-An early bus is checked against the quickest win that's found, each time that a visit starts or its
-diary is read.
+A bus that you chose is checked again each time that its diary is read. If no win is found in that
+time, the diary is refused.
 
 ## What's only tested
 - That a life has three facts, each with stories in its way, and that every subject can be reached.
