@@ -36,3 +36,35 @@
 4. **A turn that's saved but not printed is never shown.** That happened in 55 of 300 kills during
    piped play, and it happens with `--seed 7 --diary FILE > /dev/full`. The next run gives only that
    passage's last seven words. A player at a terminal would seldom meet it.
+
+## 2027-01-09, at 0a50daa (a second look, where the review above didn't)
+**One small bug**, in a hint. The four items above are still for the owner, and I add none.
+
+### The bug
+**He says "I'm just coming to that" of a subject that he has already passed, and doesn't come to it.**
+- **Input:** `--seed 54`, then `dipstick`, `mm`, `dipstick`, `mm`, one to a line. The third move asks
+  for a fact just as he's about to finish the story in its way.
+- **Right answer:** a reply that's true, since README.md says that "his hints are true as he words
+  them". Elsewhere this one means that the subject comes up if I let him go on with his story.
+- **What it did:** he says "The DIPSTICK? I'm just coming to that, if you'd let me speak." But he
+  named it in the passage before, and the story ends without it. When I let him speak, he turns to
+  the TUNNEL, and DIPSTICK drops off `Words`. If I keep murmuring, the bus goes 60 minutes later, and
+  he still hasn't started that story. Saying `dipstick` as the fourth move starts it at once.
+- **How much it matters:** not much here, since the same turn also prints "Try him on the DIPSTICK
+  again", which is right. That line is missing unless I've asked before and been told of that
+  obstacle, as with `--seed 190` and `mm logbook mm bandstand mm bandstand dipstick`. Murmuring on
+  from there reaches DIPSTICK 43 minutes later. In random play, 107 of 2,226 such replies were about
+  a subject that he had passed.
+
+### What I tried
+- The printed words of 2,000 random visits (200,000 turns), checking hints, quoted last words,
+  recaps and changes of subject against what he'd really said. Only the hint above was untrue.
+- The game from before `--minutes` (90af4eb) against this one: 300 diaries handed from old to new,
+  with 351 winters. Every output and diary matched, byte for byte. So did all 22 given cases.
+- NOTES.md's figures, on all 100,000 keepers. The usual bus is 46 to 128 minutes off, and murmuring
+  wins for 855. An exhaustive search of my own model found no win in under 30 minutes.
+- Failed syncs, writes and renames, and signals during a save, injected into the built program. No
+  printed turn was lost. A signal can leave a hidden `.saving~` file beside the diary.
+- Odd diary paths (255 bytes, not UTF-8, looping and dangling links), closed standard streams, deeply
+  nested and 300 MB files as diaries, and 10 MB lines as moves. None panicked or was slow.
+- Not tried: a diary that the player may not write, since I ran as root.
