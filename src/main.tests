@@ -100,6 +100,45 @@ test "he doesn't hint at a story that he has just finished as if it were to come
   })
 }
 
+test "he doesn't say that he's just coming to a subject that he has passed" with scenarios {
+  with_game(() => {
+    said = answers(54, ["dipstick", "mm", "dipstick", "dipstick"])
+    expect said[1].contains("And there was the DIPSTICK")
+    expect said[2].starts_with(
+      "dipstick The DIPSTICK? I've gone past that. Ask me again. —we went again the next year"
+    )
+    expect said[3].starts_with("dipstick The DIPSTICK! Now you've said it.")
+  })
+}
+
+test "a subject that he has passed still goes into the notes" with scenarios {
+  with_game(() => {
+    said =
+      answers(190, ["mm", "logbook", "mm", "bandstand", "mm", "bandstand", "dipstick", "notes"])
+    expect said[6].starts_with("dipstick The DIPSTICK? I've gone past that. Ask me again. —second.")
+    expect said[6].contains("The way to the DIPSTICK is through the BANDSTAND.")
+  })
+}
+
+test "he may have passed a subject in the story that he goes back to" with scenarios {
+  words = "station mm mm pruitt mm mm silas chapel marrow silas padlock mm pruitt lomax"
+  with_game(() => {
+    said = answers(7, words.words().map(word => copy word))
+    expect said[0].starts_with("station The STATION? I'm just coming to that")
+    expect said[13].starts_with(
+      "lomax LOMAX? I've gone past that. Ask me again. I never finished, did I? Back to the CHAPEL."
+    )
+  })
+}
+
+test "he's still just coming to a subject that he names in that turn" with scenarios {
+  with_game(() => {
+    said = answers(4, ["mabel", "hotel"])
+    expect said[0].starts_with("mabel MABEL? I'm just coming to that, if you'd let me speak.")
+    expect said[1].starts_with("hotel The HOTEL? I'm just coming to that, if you'd let me speak.")
+  })
+}
+
 test "telling him to quit rambling interrupts him, and doesn't end the visit" with scenarios {
   with_game(() => {
     expect answers(1, ["mm", "Quit rambling!", "mm"]) == answers(1, ["mm", "Stop rambling!", "mm"])
