@@ -9,6 +9,7 @@ pub type Reply =
   | on_it(subject: Int)  // It's the tale that he was on.
   | not_before(subject: Int, obstacle: Int)
   | comes_into(subject: Int, tale: Int)
+  | coming_to(subject: Int)  // He names it in this turn, or later in the tale that he's now on.
 
 // `talk` is the state after the turn, so that a hint is good from where the player now stands.
 pub fn to(move: Move, turn: Turn, talk: Talk, was_flooding: Bool) -> Reply? {
@@ -28,8 +29,11 @@ pub fn to(move: Move, turn: Turn, talk: Talk, was_flooding: Bool) -> Reply? {
 fn hint(talk: Talk, subject: Int) -> Reply {
   if talk.in_the_way(subject) is some(obstacle) { return :not_before(subject, obstacle) }
   way = route.find(talk, subject) else panic("every subject can be reached")
-  match way.tales {
-    [.., last_link, _] => :comes_into(subject, last_link)
-    else => :comes_into(subject, talk.current)  // He has named it in this very turn.
+  tale = match way.tales {
+    [.., last_link, _] => last_link
+    else => talk.current  // He has named it already.
   }
+
+  if tale == talk.current and not talk.is_finished(subject) { return :coming_to(subject) }
+  :comes_into(subject, tale)
 }

@@ -16,7 +16,7 @@ test "a move that works needs no reply" {
 
 test "he says which tale leads to a subject, or which stands in its way" {
   expect last_reply(small_life(), [:subject(tuba)]) == :comes_into(tuba, quarry)
-  expect last_reply(small_life(), [:subject(quarry)]) == :comes_into(quarry, goose)
+  expect last_reply(small_life(), [:subject(quarry)]) == :coming_to(quarry)
   expect last_reply(life_with_fact(), [:subject(quarry)]) == :not_before(quarry, mabel)
 }
 
@@ -36,6 +36,7 @@ test "his hints are true" (seed: Int, plays: List<Play>) {
   for play in [Play.murmur] + plays {
     match state.play(move_for(play, state.talk)).reply {
       some(:comes_into(subject, tale)) => expect state.talk.life.guests(tale).has(subject)
+      some(:coming_to(subject)) => expect state.talk.life.guests(state.talk.current).has(subject)
       some(:not_before(subject, obstacle)) => {
         expect state.talk.life.tales[subject].waits_for.has(obstacle)
         expect not state.talk.is_finished(obstacle)

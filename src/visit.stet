@@ -103,12 +103,24 @@ pub fn Visit.play(edit self, move: Move) -> Exchange {
     every tale in 0..@talk.channels.size { not is_backed_up(old @talk, tale) }
   }
 
+  // When he says that he's just coming to a subject, he does come to it.
+  claim if result.reply is some(:coming_to(subject)) { is_ahead(old @talk, result.turn, subject) }
+
   was_flooding = @talk.is_flooding
   turn = @talk.hear(move)
   said = reply.to(move, turn, @talk, was_flooding)
   if said is some(:not_before(subject, obstacle)) { @obstacles[subject] = obstacle }
   if said is some(:comes_into(subject, tale)) { @leads[subject] = tale }
+  if said is some(:coming_to(subject)) { @leads[subject] = turn.tale }
   Exchange { move, reply: said, turn }
+}
+
+// Whether he names the subject in this turn, or later in its tale. A recap names all that the tale
+// did.
+spec fn is_ahead(before: Talk, turn: Turn, subject: Int) -> Bool {
+  any at, passage in before.life.tales[turn.tale].passages {
+    passage.names.has(subject) and (turn.bridge is :recap or at >= before.channels[turn.tale].told)
+  }
 }
 
 // Whenever the bus goes, and however many have gone, he makes the same of a move until then.

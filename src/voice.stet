@@ -47,12 +47,12 @@ pub fn retort(talk: Talk, reply: Reply) -> Text {
     :comes_into(subject, tale) if talk.is_finished(subject) =>
       "I've done {tales[subject].subject()}, you know. But there's a mention in the story of "
         + "{tales[tale].subject()}."
-    :comes_into(subject, tale) if tale == talk.current =>
-      "{capitalized(tales[subject].subject())}? I'm just coming to that, if you'd let me speak."
     :comes_into(subject, tale) if talk.is_finished(tale) =>
       came_into(capitalized(tales[subject].subject()), tales[tale].subject())
     :comes_into(subject, tale) =>
       comes_into(talk, capitalized(tales[subject].subject()), tales[tale].subject())
+    :coming_to(subject) =>
+      "{capitalized(tales[subject].subject())}? I'm just coming to that, if you'd let me speak."
   }
 }
 

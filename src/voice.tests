@@ -64,8 +64,8 @@ test "a word that puzzles him starts his sentence with a capital, in any alphabe
 
 // Whether a hint means something true to a player who asked for this subject. In a wording, X is
 // that subject and Y is the other one that he names, or else the tale that he's on. A new wording
-// has to be added here, with what it tells the player.
-fn is_true(hint: Str, asked: Int, state: Talk) -> Bool {
+// has to be added here, with what it tells the player. `speech` is the turn's passage or recap.
+fn is_true(hint: Str, speech: Str, asked: Int, state: Talk) -> Bool {
   tales = state.life.tales
   unasked = hint.replace("The ", "the ").replace(tales[asked].subject(), "X")
   other = tales.find_where(tale => unasked.contains(tale.word)) else state.current
@@ -75,18 +75,23 @@ fn is_true(hint: Str, asked: Int, state: Talk) -> Bool {
   is_obstacle = tales[asked].waits_for.has(other) and not state.is_finished(other)
   is_way = state.life.guests(other).has(asked)
     and [asked, other].all(tale => state.in_the_way(tale) is none)
-  is_way_to_come = is_new and is_way and not state.is_finished(other)
+  is_way_to_come = is_new and is_way and not state.is_finished(other) and other != state.current
+
+  untold = tales[state.current].passages[state.channels[state.current].told..]
+  is_ahead =
+    speech.contains(tales[asked].word) or untold.any(part => part.text.contains(tales[asked].word))
   match wording {
     "X? Oh, you'd never follow that until you've heard all about Y." => is_obstacle
     "X? I couldn't. Not with Y still on my chest." => is_obstacle
     "X? All in good time. It means nothing without the whole story of Y." => is_obstacle
     "X? There's a proper order to these things, and Y comes first." => is_obstacle
-    "X? I'm just coming to that, if you'd let me speak." => is_new and is_way
+    "X? I'm just coming to that, if you'd let me speak." => is_new and is_way and is_ahead
+    "X? I've gone past that. Ask me again." => is_new and is_way and not is_ahead
     "X? You do jump about. That comes into the story of Y." => is_way_to_come
     "X? You could get me there by way of Y." => is_way_to_come
     "X? Remind me when I'm on Y." => is_way_to_come
     "X? That came into the story of Y. I've told you that one, but get me back on it." =>
-      is_new and is_way and state.is_finished(other)
+      is_new and is_way and state.is_finished(other) and other != state.current
     "I've done X, you know. But there's a mention in the story of Y." =>
       state.is_finished(asked) and is_way
     else => false
@@ -101,9 +106,11 @@ test "every hint is true as he words it" (seed: Int, plays: List<Play>) {
     )
     for asked in 0..state.talk.channels.size {
       var next = copy state
-      said = next.play(:subject(asked)).reply else continue
-      if said is :swept_away | :on_it(_) { continue }
-      expect is_true(retort(next.talk, said), asked, next.talk)
+      said = next.play(:subject(asked))
+      hint = said.reply else continue
+      if hint is :swept_away | :on_it(_) { continue }
+      paragraphs = speak(next.talk, said.move, said.turn)
+      expect is_true(retort(next.talk, hint), paragraphs[paragraphs.size - 1], asked, next.talk)
     }
   }
 }
