@@ -29,6 +29,8 @@ very quickest way, so it may also refuse an N that perfect play would just meet.
 15. Until the first bus goes, the same keeper says the same things to the same moves, whatever
     `--minutes` is.
 16. Stepping out and coming back never moves the bus.
+17. When he says that he's just coming to a subject, he names it in that turn or later in that story.
+    When he says that he has gone past it, he has.
 
 ## Other rules
 - A life has 21 stories of four passages each. Three hold the facts, and they wait for one, two and
@@ -42,6 +44,9 @@ very quickest way, so it may also refuse an N that perfect play would just meet.
   that story work again.
 - A hint gives the last story on a quickest way to a subject, and there may be other ways. If he
   sends the player back to a finished story for a new subject, he says that he has told it.
+- If that way is the story that the turn leaves him on, he's "just coming to" a new subject that's in
+  the turn's passage or recap, or later in the story. Otherwise he says "I've gone past that. Ask me
+  again.", even if the words that he quotes on a return name it. Either way it goes into the notes.
 - When a story ends and the player doesn't steer, he prefers a new story, then one that was cut off,
   then a fact, and then a recap. An interruption with nothing cut off sends him the same way. If
   no story is open either, which can happen when he has named only a fact that waits, he carries on.

@@ -89,6 +89,10 @@ the proved code as you typed them, and that a diary's text gets into FILE and ba
 - Every move but a murmur either changes his story or gets a reply.
 - When you interrupt him, he either changes story or replies that he's pressing on, and never both.
   He gives that reply to no other move, and never while a story is cut off.
+- When he replies that he's just coming to a subject, it's in that turn's passage, or later in that
+  story, or in the story that he's summing up. When he replies that he has gone past one, it's in an
+  earlier passage of that story, and in none from this turn on. That he gives these replies when he
+  should, and not another hint, is only tested.
 
 **The form and the bus** (src/visit.stet and src/guide.stet)
 - The form has an answer just when its story has been told to the end, and it's that story's answer.

@@ -20,6 +20,22 @@ test "he says which tale leads to a subject, or which stands in its way" {
   expect last_reply(life_with_fact(), [:subject(quarry)]) == :not_before(quarry, mabel)
 }
 
+test "he has gone past a subject unless he names it again, in a passage or a recap" {
+  // The goose names the quarry in its second passage, and the quarry waits for the goose.
+  var small = life_with_fact()
+  small.tales[quarry].waits_for = [goose]
+  asking: List<Move> = [:murmur, :murmur, :subject(quarry)]
+  expect last_reply(small, asking) == :gone_past(quarry)
+  small.tales[goose].passages[3].names = [quarry]
+  expect last_reply(small, asking) == :coming_to(quarry)
+
+  // When Mabel's tale ends, all that he can do is sum up the goose.
+  small.tales[goose].passages[3].names = []
+  small.tales[mabel].passages[0].names = [mabel]
+  told: List<Move> = [:murmur, :murmur, :murmur, :subject(mabel), :murmur, :murmur, :murmur]
+  expect last_reply(small, told + [Move.subject(quarry)]) == :coming_to(quarry)
+}
+
 test "the subject that he's on, and a word that's no subject, get no hint" {
   expect last_reply(small_life(), [:subject(goose)]) == :on_it(goose)
   expect last_reply(small_life(), [:stray("X")]) == :puzzled("X")
@@ -36,7 +52,8 @@ test "his hints are true" (seed: Int, plays: List<Play>) {
   for play in [Play.murmur] + plays {
     match state.play(move_for(play, state.talk)).reply {
       some(:comes_into(subject, tale)) => expect state.talk.life.guests(tale).has(subject)
-      some(:coming_to(subject)) => expect state.talk.life.guests(state.talk.current).has(subject)
+      some(:coming_to(subject) | :gone_past(subject)) =>
+        expect state.talk.life.guests(state.talk.current).has(subject)
       some(:not_before(subject, obstacle)) => {
         expect state.talk.life.tales[subject].waits_for.has(obstacle)
         expect not state.talk.is_finished(obstacle)

@@ -5,7 +5,7 @@ import ./race
 import ./reply { Reply }
 import ./talk {
   Move, Talk, Turn, after_hearing, at_start, differs_only_in_pressure, has_told_every_fact,
-  is_backed_up, is_drained, turn_for,
+  is_backed_up, is_drained, turn_for, was_named,
 }
 
 // The usual bus allows this much longer than the guide needs, for the player to learn the way.
@@ -106,12 +106,17 @@ pub fn Visit.play(edit self, move: Move) -> Exchange {
   // When he says that he's just coming to a subject, he does come to it.
   claim if result.reply is some(:coming_to(subject)) { is_ahead(old @talk, result.turn, subject) }
 
+  // When he says that he has gone past one, he has.
+  claim if result.reply is some(:gone_past(subject)) {
+    was_named(@talk, subject) and not is_ahead(old @talk, result.turn, subject)
+  }
+
   was_flooding = @talk.is_flooding
   turn = @talk.hear(move)
   said = reply.to(move, turn, @talk, was_flooding)
   if said is some(:not_before(subject, obstacle)) { @obstacles[subject] = obstacle }
   if said is some(:comes_into(subject, tale)) { @leads[subject] = tale }
-  if said is some(:coming_to(subject)) { @leads[subject] = turn.tale }
+  if said is some(:coming_to(subject) | :gone_past(subject)) { @leads[subject] = turn.tale }
   Exchange { move, reply: said, turn }
 }
 

@@ -53,6 +53,8 @@ pub fn retort(talk: Talk, reply: Reply) -> Text {
       comes_into(talk, capitalized(tales[subject].subject()), tales[tale].subject())
     :coming_to(subject) =>
       "{capitalized(tales[subject].subject())}? I'm just coming to that, if you'd let me speak."
+    :gone_past(subject) =>
+      "{capitalized(tales[subject].subject())}? I've gone past that. Ask me again."
   }
 }
 
