@@ -538,6 +538,24 @@ test "another keeper's diary is refused, whether it's under way or at a missed b
   })
 }
 
+// A test can't change the tales, but another keeper's number gives the diary another life too.
+fn change_keeper(from: Int, to: Int) {
+  kept = read_file("dam.diary") else panic("there's a diary")
+  write_file("dam.diary", kept.replace("\"keeper\":{from},", "\"keeper\":{to},"))
+}
+
+fn tales_changed() -> CommandResult {
+  refusal("dam.diary", "the tales have changed since it was saved")
+}
+
+test "twenty murmurs aren't taken up in another life" with scenarios {
+  with_game(() => {
+    _ = with_diary("--seed 0", "mm ".repeat(20))
+    change_keeper(0, 1)
+    expect run_command("--diary dam.diary") == tales_changed()
+  })
+}
+
 test "a file that isn't a whole diary is refused" with scenarios {
   contents = each("", "eggs\ncandles\n", `{"keeper":7,"entries":["murmur"]`)
   with_game(() => {
