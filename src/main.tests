@@ -556,6 +556,52 @@ test "twenty murmurs aren't taken up in another life" with scenarios {
   })
 }
 
+test "however far a visit has got, its diary opens only on the life that it was saved with" (
+  seed: u16,
+  other: u16,
+  plays: List<Play>,
+  is_guided: Bool,
+  turns: u8,
+  has_chosen_bus: Bool,
+) with scenarios {
+  set_time_limit(120s)
+
+  if other == seed { return }
+  moves = if is_guided { guided_moves(seed, 0, []) } else { random_moves(seed, plays) }
+  start = Talk.new(life.generate(seed))
+  typed = moves.first_items(turns).map(move => screen.echo(start, move)).join("").replace("> ", "")
+
+  // This bus is too soon for many other keepers, and their moves seldom fit either.
+  bus = if has_chosen_bus { "--minutes {guide.winning_moves(start).size}" } else { "" }
+  with_game(() => {
+    _ = with_diary("--seed {seed} {bus}", typed)
+
+    // If the bus was missed, the second round is in the spring.
+    for _ in 0..2 {
+      change_keeper(seed, other)
+      kept = read_file("dam.diary")
+      expect run_command("--diary dam.diary", input: "mm\n") == tales_changed()
+      expect read_file("dam.diary") == kept
+
+      change_keeper(other, seed)
+      expect with_diary("", "").starts_with("THE DAM KEEPER TALKS (keeper {seed})")
+    }
+  })
+}
+
+test "a diary that doesn't say which life it's of is covered from its next save" with scenarios {
+  unchecked = `{"keeper":7,"entries":["murmur"]}`
+  with_game(() => {
+    write_file("dam.diary", unchecked)
+    expect with_diary("", "notes").contains("He's on: CREAMERY, 1 of 4 told")
+    expect read_file("dam.diary") == unchecked
+
+    _ = with_diary("", "mm")
+    change_keeper(7, 8)
+    expect run_command("--diary dam.diary") == tales_changed()
+  })
+}
+
 test "a file that isn't a whole diary is refused" with scenarios {
   contents = each("", "eggs\ncandles\n", `{"keeper":7,"entries":["murmur"]`)
   with_game(() => {
