@@ -31,6 +31,8 @@ very quickest way, so it may also refuse an N that perfect play would just meet.
 16. Stepping out and coming back never moves the bus.
 17. When he says that he's just coming to a subject, he names it in that turn or later in that story.
     When he says that he has gone past it, he has.
+18. A diary that was saved with a fingerprint of its keeper's life never opens on a different life.
+    Every save writes one.
 
 ## Other rules
 - A life has 21 stories of four passages each. Three hold the facts, and they wait for one, two and
@@ -83,6 +85,9 @@ very quickest way, so it may also refuse an N that perfect play would just meet.
   names the file on standard error, and exits with 1. A later write that fails stops the game in the
   same way. If the disk also fails to undo that write, the error says that the diary may hold a turn
   that wasn't printed.
+- A diary whose keeper now has a different life is refused in that way too, with "the tales have
+  changed since it was saved", before its bus, its moves, `--seed` or `--minutes` are looked at. Editing
+  its keeper's number or its fingerprint gets the same refusal.
 - If something else changes the diary during a run, such as a second run, the next move is refused
   as a failed write is. If the diary is deleted, the next move writes it again.
 - A kill between saving a turn and printing it leaves that turn in the diary, unheard.

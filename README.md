@@ -48,14 +48,20 @@ story that's cut off has filled up over the winter, there's a new bus, and all e
 it. Once you've won, a run just shows the form. The diary keeps the bus, so you needn't give
 `--minutes` again.
 
-FILE holds the keeper's number, any `--minutes` and your moves, and none of his words. Each run
-checks that bus and plays those moves again, which takes about a second for 10,000 winters. So a
-change to the tales, the rules or the search for a quick win would change the visits in old diaries
-too, or get them refused.
+FILE holds the keeper's number, a fingerprint of his life, any `--minutes` and your moves, and none
+of his words. Each run checks that bus and plays those moves again, which takes about a second for
+10,000 winters.
 
-The game exits with 1 and leaves FILE alone if it isn't a whole diary, is another keeper's than
-`--seed` names, wasn't begun with the `--minutes` that you give, can't be written, or has been
-changed by another run in the meantime.
+If the tales now give that keeper a different life, even by one word, the diary is refused, won or
+not. Put the tales back and it opens again. There are two limits:
+- A diary from before there were fingerprints opens unchecked. It's covered from its next save,
+  which is its next move or winter, so one that's already won never is.
+- A change to the rules goes unnoticed. That, or a change to the search for a quick win, can alter
+  the visit in a diary, or get it refused as one that can't be read.
+
+The game exits with 1 and leaves FILE alone if it isn't a whole diary, was saved with a different
+life, is another keeper's than `--seed` names, wasn't begun with the `--minutes` that you give,
+can't be written, or has been changed by another run in the meantime.
 
 ## What's proved
 These hold for every life and every move. They're about what he decides, and stop short of the words
@@ -121,6 +127,9 @@ the proved code as you typed them, and that a diary's text gets into FILE and ba
 **The diary** (src/diary.stet, src/diary_file.stet and src/main.stet)
 - In the same version of the game, a diary's text reads back as the very visit that it was made
   from. So the bus is the same, and later moves get the same turns.
+- Every save has the fingerprint of the life that was played, and such a diary only opens on a life
+  with the same fingerprint. It's refused for its tales only if the fingerprints differ. That
+  different lives have different fingerprints, which are SHA-256 hashes, is only tested.
 - A diary is only taken up with `--minutes` if it was begun with the same N.
 - However FILE has been edited, a visit that's taken up from it was played by the rules: his opening
   first, no move after the bus or a win, and a winter only after a missed bus. That any other file
@@ -158,6 +167,8 @@ time, the diary is refused.
   disk or a second run loses no printed turn and never damages FILE.
 - That a file that's cut short, or isn't a diary, is refused and left alone, and that FILE holds
   none of his words.
+- That a diary is refused and left alone once the tales change its keeper's life, and still opens if
+  they change only other keepers'. test/changed_tales.sh builds the game with other tales to try it.
 - What's printed when you step out, come back, begin a spring or have already won.
 - Reading what you type, which includes that a sentence that interrupts does just what `wait` does.
 - That the help warns of every way that a story gets cut off, and the layout.

@@ -1,6 +1,6 @@
-// A visit, with a record of how it got there. Only the keeper's number, any chosen bus and the
-// record are saved, and reading them plays the visit again. So a diary holds none of his words, and
-// no edit can make it into a visit that couldn't be played.
+// A visit, with a record of how it got there. Only the keeper's number, his life's fingerprint, any
+// chosen bus and the record are saved, and reading them plays the visit again. So a diary holds
+// none of his words, and no edit can make it into a visit that couldn't be played.
 part proofs/diary
 
 import json { Json }
@@ -13,9 +13,17 @@ type Entry = murmur | interruption | subject(Int) | stray | winter
 
 // Nothing follows the closing brace, not even a newline, so a diary that's cut short is never
 // valid.
-data SavedDiary { keeper: Int, first_bus: Minutes? = none, entries: List<Entry> }
+data SavedDiary {
+  keeper: Int,
+  fingerprint: Text? = none,  // Older diaries have none, and can't be checked.
+  first_bus: Minutes? = none,
+  entries: List<Entry>,
+}
 
 SavedDiary is Json { is_saved = true }
+
+// The keeper's life isn't the one that the diary was saved with.
+pub data TalesChanged {}
 
 pub type Diary {
   pub readonly seed: Int,
@@ -25,6 +33,7 @@ pub type Diary {
 }
   // The visit is just what comes of playing the entries by the rules.
   claim replayed(@seed, @first_bus, @entries) is some(again) and identical(again, @visit)
+  claim life_of(@seed) == @visit.talk.life
 
   // Until a winter has passed, the bus is the one that the player chose.
   claim if @first_bus is some(chosen) and @visit.winters == 0 { @visit.minutes == chosen }
@@ -86,14 +95,20 @@ fn entry_for(move: Move) -> Entry {
 }
 
 pub fn Diary.encode(self) -> Text {
-  json.encode(SavedDiary { keeper: @seed, first_bus: @first_bus, entries: @entries })
+  // Every save says which life it's of.
+  claim any saved: SavedDiary {
+    json.spells(result, saved) and saved.fingerprint == @visit.talk.life.fingerprint()
+  }
+
+  fingerprint = @visit.talk.life.fingerprint()
+  json.encode(SavedDiary { keeper: @seed, fingerprint, first_bus: @first_bus, entries: @entries })
 }
 
 // Returns none unless this is a whole diary, of a visit that could have been played.
 pub fn decode(contents: [u8]) -> Diary? {
-  claim if result is some(diary) { diary.visit.talk.turns > 0 }
+  claim if succeeds and result is some(diary) { diary.visit.talk.turns > 0 }
   claim every saved: SavedDiary {
-    if json.spells(contents, saved) and is_playable(saved) {
+    if json.spells(contents, saved) and is_playable(saved) and succeeds {
       result is some(diary)
         and diary.seed == saved.keeper
         and diary.first_bus == saved.first_bus
@@ -101,8 +116,27 @@ pub fn decode(contents: [u8]) -> Diary? {
     }
   }
 
+  // It never opens on another life than the one that it names.
+  claim every saved: SavedDiary {
+    if json.spells(contents, saved) and succeeds and result is some(diary) {
+      saved.fingerprint is none or saved.fingerprint == diary.visit.talk.life.fingerprint()
+    }
+  }
+
+  // The tales are blamed only if the keeper's life is another.
+  claim every saved: SavedDiary {
+    if json.spells(contents, saved) and fails {
+      saved.fingerprint is some(kept) and kept != life.generate(saved.keeper).fingerprint()
+    }
+  }
+
   saved = json.decode_saved<SavedDiary>(contents) catch _ { return none }
   if saved.entries.is_empty() { return none }
+
+  // This comes first, since the bus and the moves may not fit another life at all.
+  if saved.fingerprint is some(kept) and kept != life.generate(saved.keeper).fingerprint() {
+    fail TalesChanged {}
+  }
 
   proof if is_playable(saved) {
     start_replays(saved.keeper, saved.first_bus, saved.entries, 0)
@@ -144,6 +178,9 @@ pub proof fn comes_back_unchanged(diary: Diary) {
         and identical(back.visit, diary.visit)
     }
   }
+
+  // Nor is it refused, while the tales are the same.
+  claim if diary.encode() returns contents and decode(contents) fails _ { false }
 }
 
 fn can_happen(visit: Visit, entry: Entry) -> Bool {

@@ -23,17 +23,25 @@ fn is_same(found: Diary?, written: Diary) -> Bool {
     and a.talk.is_flooding == b.talk.is_flooding
 }
 
-test "a diary of this version can always be read" {
-  written = `{"keeper":7,"entries":["murmur",{"subject":2},"stray","interruption"]}`
+// The same diary of keeper 7, as it's saved now.
+fn with_fingerprint(older: Str) -> Text {
+  older.replace(`"keeper":7,`, `"keeper":7,"fingerprint":"` + life.generate(7).fingerprint() + `",`)
+}
+
+test "a diary of this version can always be read, and so can one without a fingerprint" {
+  older = `{"keeper":7,"entries":["murmur",{"subject":2},"stray","interruption"]}`
+  written = with_fingerprint(older)
   diary = after(7, [:subject(2), :stray("BANANA"), :interruption])
   expect diary.encode() == written and is_same(decode(written), diary)
+  expect is_same(decode(older), diary)
 }
 
 test "so can one with a chosen bus" {
-  written = `{"keeper":7,"first_bus":120,"entries":["murmur",{"subject":2}]}`
+  older = `{"keeper":7,"first_bus":120,"entries":["murmur",{"subject":2}]}`
+  written = with_fingerprint(older)
   diary = after(7, [:subject(2)], first_bus: 120)
   expect diary.encode() == written and is_same(decode(written), diary)
-  expect diary.visit.minutes_left() == 118
+  expect is_same(decode(older), diary) and diary.visit.minutes_left() == 118
 }
 
 test "a diary can't have a bus that couldn't have been chosen" {

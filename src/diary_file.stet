@@ -11,6 +11,7 @@ pub type DiaryFile {
 
 pub type Trouble =
   | unreadable
+  | tales_changed
   | other_keeper(kept: Int, asked: Int)
   | other_bus(kept: Minutes?, asked: Minutes)
   | changed
@@ -22,6 +23,7 @@ pub Refusal is Shown {
   fn text(self) -> LogLine {
     match @trouble {
       :unreadable => "{@file}: can't be read as a whole diary"
+      :tales_changed => "{@file}: the tales have changed since it was saved"
       :other_keeper(kept, asked) => "{@file}: is a diary of keeper {kept}, not of keeper {asked}"
       :other_bus(none, asked) => "{@file}: was begun without --minutes, not with {asked}"
       :other_bus(some(kept), asked) => "{@file}: was begun with --minutes {kept}, not with {asked}"
@@ -49,7 +51,8 @@ pub fn DiaryFile.diary(self, seed: Int?, minutes: Minutes?) -> Diary? {
       and (minutes is none or minutes == kept.first_bus)
   }
 
-  kept = diary.decode(try @contents) else fail @refusal(:unreadable)
+  found = diary.decode(try @contents) catch diary.TalesChanged(_) { fail @refusal(:tales_changed) }
+  kept = found else fail @refusal(:unreadable)
   if seed is some(asked) and asked != kept.seed { fail @refusal(:other_keeper(kept.seed, asked)) }
   if minutes is some(asked) and minutes != kept.first_bus {
     fail @refusal(:other_bus(kept.first_bus, asked))

@@ -1,6 +1,9 @@
 // A keeper's life, generated from a seed: one tale about each of the people, places and things in
 // it. A tale is known by its position in the life, and so is its subject.
+import codec
+import json { Json }
 import random
+import sha256
 import ./stock { Anecdote, Fact, Kind }
 
 const tales_of_each_kind = 6
@@ -26,6 +29,12 @@ pub data Tale {
 }
 
 pub data Life { keeper: Text, dam: Text, tales: List<Tale> }
+
+Life is Json
+
+// Tells this life from any other, without giving away a word of it. Diaries hold these, so adding
+// or renaming a field of a life, at any depth, would get them all refused.
+pub fn Life.fingerprint(self) -> Text { codec.hex(sha256.sha256(json.encode(self))) }
 
 // The subject as he'd put it in a sentence, such as "the GOOSE".
 pub fn Tale.subject(self) -> Text { "{@kind.article}{@word}" }

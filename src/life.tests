@@ -1,3 +1,5 @@
+import ./helpers { life_with_fact }
+
 // The words of two or more capitals, which are the ones that a player will take for subjects.
 fn capital_words(text: Str) -> List<Text> {
   separators = ascii_set_where(c => c is not 'A'..='Z')
@@ -61,4 +63,38 @@ test "there are three facts, and each waits for ordinary tales that it names" (s
 
     if tale.fact is some(fact) { expect tale.passages[3].text.starts_with("{fact.answer}.") }
   }
+}
+
+// If this changes, every diary that has been saved is refused.
+test "the same life always has the same fingerprint" {
+  expect life_with_fact().fingerprint()
+    == "5f819b66c3691b2fd9c37f09593b7d21617307310b931ac7d6002a62293a8f0f"
+}
+
+test "a change to any part of a life changes its fingerprint" (seed: Int, which: u8) {
+  var changed = generate(seed)
+  at = Int(which) % changed.tales.size
+  last = changed.tales.size - 1
+  fact = copy (changed.tales[last].fact else panic("the facts come last"))
+  match each(0..10) {
+    0 => changed.keeper += "s"
+    1 => changed.tales[at].word += "S"
+    2 => changed.tales[at].gist += " again"
+    3 => changed.tales[at].passages[Int(which) % 4].text += " and"
+    4 => changed.tales[at].kind = if changed.tales[at].kind is :place { :thing } else { :place }
+    5 => changed.tales[at].waits_for.push(0)
+    6 => changed.tales[last].fact = Fact { ..fact, question: "Why?" }
+    7 => changed.tales[last].fact = Fact { ..fact, answer: "never" }
+    8 => changed.tales.swap(at, (at + 1) % changed.tales.size)
+    else => {
+      // The words are the same, but he draws breath somewhere else.
+      edit passages = changed.tales[at].passages
+      (word, rest) = passages[1].text.cut(' ')
+      (moved, kept) = (copy word, copy (rest else panic("a passage has several words")))
+      passages[0].text += " {moved}"
+      passages[1].text = kept
+    }
+  }
+
+  expect changed.fingerprint() != generate(seed).fingerprint()
 }

@@ -861,7 +861,8 @@ test "a diary from before --minutes goes on with the usual bus" with scenarios {
     text = with_diary("", "wait")
     expect text.contains("Bus in 57 min. He's on: PRUITT, 2 of 4 told")
     expect text.contains("Bus in 56 min. He's on: CREAMERY, 4 of 4 told")
-    expect read_file("dam.diary") == "\{\"keeper\":7,\"entries\":[{entries},\"interruption\"]}"
+    start = "\"keeper\":7,\"fingerprint\":\"{life.generate(7).fingerprint()}\""
+    expect read_file("dam.diary") == "\{{start},\"entries\":[{entries},\"interruption\"]}"
   })
 }
 

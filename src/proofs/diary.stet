@@ -42,7 +42,9 @@ spec fn without_word(move: Move) -> Move {
   if move is :stray(_) { :stray("") } else { move }
 }
 
-// These three are only for claims, to which a call that doesn't return gives none.
+// These four are only for claims, to which a call that doesn't return gives none.
+fn life_of(seed: Int) -> life.Life? { life.generate(seed) }
+
 fn on_arrival(seed: Int, first_bus: Minutes?) -> Visit? {
   minutes = first_bus else return Visit.new(life.generate(seed))
   Visit.with_bus(life.generate(seed), minutes) catch _ { return none }
