@@ -445,6 +445,51 @@ test "a player who steps out comes back to the same place" with scenarios {
   })
 }
 
+test "an opening that was saved and never printed is shown whole" with scenarios {
+  with_game(() => {
+    write_file("dam.diary", `{"keeper":7,"entries":["murmur"]}`)
+    expect with_diary("", "mm mm mm").contains("""
+      ________
+
+      He'd got as far as this:
+
+          My grandfather was foreman at the CREAMERY when they made the Great
+          Cheese, for the Coronation. Four hundred tons. PRUITT still has the
+          drawings. It was worked out to the ounce, and the one thing they hadn't
+          allowed for was—
+
+        | Bus in 61 min. He's on: CREAMERY, 1 of 4 told
+      """)
+
+    // So is the end of the story.
+    expect with_diary("", "mm").contains("""
+        Drained: CREAMERY.
+
+      He'd got as far as this:
+
+          —'That's not a bad place for one.' They faced it with concrete,
+          naturally. But put your nose to this wall on a warm day. Go on. It's
+          just coming to its best.
+
+        | Bus in 58 min. He's on: CREAMERY, 4 of 4 told
+      """)
+  })
+}
+
+test "after a recap, coming back shows the last passage of that story" with scenarios {
+  with_game(() => {
+    expect with_diary("--seed 7", "pruitt mm mm mm creamery pruitt").contains("I've told you about")
+    expect with_diary("", "").contains("""
+      He'd got as far as this:
+
+          —a monastery. One of the silent ones. He says he thinks of me every day,
+          and that it's been a great help to him in his vocation.
+
+        | Bus in 55 min. He's on: PRUITT, 4 of 4 told
+      """)
+  })
+}
+
 test "a diary remembers a keeper that the player didn't choose" with scenarios {
   with_game(() => {
     expect with_diary("", "").lines()[0] == with_diary("", "").lines()[0]

@@ -35,6 +35,14 @@ expect_text 'You step out for some air.'
 "$PROGRAM" --diary dam.diary < /dev/null > out
 expect_text "Bus in 60 min. He's on: PRUITT"
 
+# A turn that was saved, but lost to a full disk, is shown by the next run.
+if "$PROGRAM" --seed 7 --diary unheard.diary < /dev/null > /dev/full 2> out; then
+  echo "the output wasn't lost"
+  exit 1
+fi
+"$PROGRAM" --diary unheard.diary < /dev/null > out
+expect_text 'My grandfather was foreman at the CREAMERY'
+
 # The guide is slowest with this keeper. A bus that's too soon is refused, with one that will do.
 status=0
 "$PROGRAM" --seed 34452 --minutes 1 < /dev/null > printed 2> out || status=$?
