@@ -690,6 +690,19 @@ test "a kill, a power cut or a failing disk loses nothing that was printed" with
   })
 }
 
+test "whatever stops a run, the next shows each passage that was saved and not printed"
+    with scenarios {
+  opening = life.generate(7).tales[0].passages
+  with_game(() => {
+    first = simulate(() => run_command("--seed 7 --diary dam.diary", input: "mm\nmm\nmm\n"))
+    saved = steps_kept()
+    heard = (first.stdout + with_diary("--seed 7", "")).words().list().join(" ")
+
+    // If nothing was saved, the second run begins the visit.
+    for at, passage in opening { expect heard.contains(passage.text) == (at < max(saved, 1)) }
+  })
+}
+
 test "a write that fails stops the game at the last printed turn" with scenarios {
   with_game(() => {
     game = start_command("--seed 7 --diary dam.diary")

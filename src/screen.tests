@@ -220,6 +220,32 @@ test "it doesn't say where he had got to in a story that's finished" {
     .contains("  Drained: GOOSE.\n\n  | Bus in")
 }
 
+test "coming back shows his latest passage as its turn had it, and no other" (
+  seed: Int,
+  plays: List<Play>,
+) {
+  var state = Visit.new(life.generate(seed))
+  var latest = Map<Int, Text>()  // for each tale, as he said it
+  for at in 0..100 {
+    said = state.play(
+      if at == 0 { :murmur } else { move_for(plays.get(at) else :open_word(u8(at)), state.talk) }
+    )
+    if state.is_won() { return }
+    speech = voice.speak(state.talk, said.move, said.turn)
+    if said.turn.bridge is not :recap { latest[said.turn.tale] = speech[speech.size - 1] }
+
+    is_spring = state.is_over()
+    if is_spring { state.pass_winter() }
+    text = if is_spring { spring(state, seed) } else { coming_back(state, seed) }
+    (before, after) = text.cut_text("{notes(state)}\nHe'd got as far as this:\n\n")
+    expect after is not none and before.lines().size == 4
+    (quoted, rest) = (after else "").cut_text("\n\n")
+    expect quoted.lines().map(line => line.trim()).join(" ") == latest[said.turn.tale]
+    expect quoted.lines().all(line => line.starts_with("    ") and line.char_count() <= width)
+    expect rest == status_lines(state)
+  }
+}
+
 // Plays until the visit is over, and returns what's printed for the last turn, with a diary.
 fn last_screen(edit state: Visit, player: fn(Talk) -> Move) -> Text {
   var text = ""
