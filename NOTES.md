@@ -33,6 +33,8 @@ very quickest way, so it may also refuse an N that perfect play would just meet.
     When he says that he has gone past it, he has.
 18. A diary that was saved with a fingerprint of its keeper's life never opens on a different life.
     Every save writes one.
+19. Coming back always shows me his latest passage, unless I've won, and never one that he hasn't
+    reached.
 
 ## Other rules
 - A life has 21 stories of four passages each. Three hold the facts, and they wait for one, two and
@@ -90,6 +92,8 @@ very quickest way, so it may also refuse an N that perfect play would just meet.
   its keeper's number or its fingerprint gets the same refusal.
 - If something else changes the diary during a run, such as a second run, the next move is refused
   as a failed write is. If the diary is deleted, the next move writes it again.
-- A kill between saving a turn and printing it leaves that turn in the diary, unheard.
+- Coming back, in spring too, shows the latest passage told of the story that he's on, even if that
+  story is finished or the last turn was a recap. It follows `He'd got as far as this:`, with its
+  dashes, and is indented as the letter is. It takes no time, and changes nothing in the visit.
 - If the input isn't a terminal, each move is printed as he understood it, so that the output reads
   as a transcript.

@@ -48,6 +48,10 @@ story that's cut off has filled up over the winter, there's a new bus, and all e
 it. Once you've won, a run just shows the form. The diary keeps the bus, so you needn't give
 `--minutes` again.
 
+Coming back shows the whole of the latest passage of the story that he's on, in case a kill or a
+full disk kept it from you. His reply or recap in such a turn isn't shown again, and nor is a winning
+turn that went unprinted, though its answer is on the form.
+
 FILE holds the keeper's number, a fingerprint of his life, any `--minutes` and your moves, and none
 of his words. Each run checks that bus and plays those moves again, which takes about a second for
 10,000 winters.
@@ -169,7 +173,8 @@ time, the diary is refused.
   none of his words.
 - That a diary is refused and left alone once the tales change its keeper's life, and still opens if
   they change only other keepers'. test/changed_tales.sh builds the game with other tales to try it.
-- What's printed when you step out, come back, begin a spring or have already won.
+- What's printed when you step out, come back, begin a spring or have already won. That includes
+  that coming back shows his latest passage, and none that he hasn't reached.
 - Reading what you type, which includes that a sentence that interrupts does just what `wait` does.
 - That the help warns of every way that a story gets cut off, and the layout.
 

@@ -428,7 +428,11 @@ test "a player who steps out comes back to the same place" with scenarios {
       3. What number opens the PADLOCK on the valve house?  ________
       The way to CUTHBERT is through SILAS.
 
-    He'd got as far as "...the CHAPEL when he happened to ask"
+    He'd got as far as this:
+
+        PRUITT was the last inspector the Board sent before you. Lovely man.
+        Came for ten minutes, with a form very like that one, and I was just
+        walking him back as far as the CHAPEL when he happened to ask—
 
       | Bus in 58 min. He's on: PRUITT, 1 of 4 told
       | Need: DIPSTICK, CRANK, PADLOCK (after CUTHBERT)
@@ -516,7 +520,11 @@ test "a player who misses the bus wins in the spring" with scenarios {
       Drained: PARROT, HELMET, LIBRARY, BAROMETER, TUNNEL, OLIVE, QUARRY,
       WILFRED, SIREN, PADLOCK.
 
-    He'd got as far as "...lately he's been sending them up by"
+    He'd got as far as this:
+
+        CYRIL is the postman, and he's not been up since the clocks changed. He
+        used to come to the door. Then he took to leaving things at the gate,
+        and then at the TUNNEL, and lately he's been sending them up by—
 
       | Bus in 23 min. He's on: CYRIL, 1 of 4 told
       | Need: CRANK
@@ -545,6 +553,7 @@ test "a player who misses the bus wins in the spring" with scenarios {
 
     third = with_diary("", "wait cyril crank mm mm mm wait")
     expect third.contains("You come back in.") and third.contains("Bus in 22 min. He's on: EZRA")
+    expect third.contains("as far as this:\n\n    —his knee. A twinge, rising.")
     expect third.contains(
       "You catch the bus with 15 minutes to spare.\n\nIt has only taken you 1 winter.\n\nOn Thursday"
     )
@@ -884,10 +893,12 @@ test "a diary keeps the chosen bus, and the spring's is timed as ever" with scen
 
     second = with_diary(again, words[4..43].join(" "))
     expect second.contains("Bus in 39 min. He's on: HELMET, 1 of 4 told")
+    expect second.contains("as far as this:\n\n    The diving HELMET is Board issue")
     expect second.count("\n> ") == 39 and second.ends_with("TO BE CONTINUED\n")
 
     spring = with_diary(again, "mm")
     expect spring.contains("You hide in the spare room until spring.")
+    expect spring.contains("as far as this:\n\n    Old EZRA was keeper before me")
     expect spring.contains("Bus in 26 min. He's on: EZRA, 1 of 4 told")
     expect with_diary(again, "").contains("Bus in 25 min. He's on: CHAPEL, 3 of 4 told")
   })
@@ -917,6 +928,7 @@ test "a diary from before --minutes goes on with the usual bus" with scenarios {
   with_game(() => {
     write_file("dam.diary", "\{\"keeper\":7,\"entries\":[{entries}]}")
     text = with_diary("", "wait")
+    expect text.contains("as far as this:\n\n    —how I was keeping. Well, I told him.")
     expect text.contains("Bus in 57 min. He's on: PRUITT, 2 of 4 told")
     expect text.contains("Bus in 56 min. He's on: CREAMERY, 4 of 4 told")
     start = "\"keeper\":7,\"fingerprint\":\"{life.generate(7).fingerprint()}\""

@@ -53,16 +53,13 @@ pub fn spring(visit: Visit, seed: Int) -> Text {
     + reminder(visit)
 }
 
-// All that the player needs to take a visit up again.
+// All that the player needs to take a visit up again. The passage is given whole, since its turn
+// may have been saved and never printed.
 fn reminder(visit: Visit) -> Text {
-  current = visit.talk.current
-  var text = "{notes(visit)}\n"
-  if not visit.talk.is_finished(current) {
-    quote = voice.last_words(visit.talk.life.tales[current], visit.talk.channels[current].told)
-    text += paragraph("He'd got as far as {quote}")
-  }
-
-  text + status_lines(visit)
+  "{notes(visit)}\n"
+    + paragraph("He'd got as far as this:")
+    + indented(voice.latest_passage(visit.talk))
+    + status_lines(visit)
 }
 
 pub fn already_won(visit: Visit, seed: Int) -> Text { "{title(seed)}{form(visit)}\nTHE END\n" }
@@ -126,7 +123,7 @@ fn postscript(talk: Talk) -> Text {
 
   var text = paragraph("On Thursday a letter comes. There's no greeting.")
   for tale in unfinished {
-    for part in voice.rest_of(talk, tale) { text += wrapped(part, "    ") + "\n" }
+    for part in voice.rest_of(talk, tale) { text += indented(part) }
   }
 
   text
@@ -233,6 +230,8 @@ fn words(talk: Talk) -> Text {
 fn status(label: Str, value: Str) -> Text { wrapped("{label}: {value}", "  | ") }
 
 fn paragraph(text: Str) -> Text { wrapped(text, "") + "\n" }
+
+fn indented(text: Str) -> Text { wrapped(text, "    ") + "\n" }
 
 fn wrapped(text: Str, margin: Str) -> Text {
   room = F64(width - margin.size)

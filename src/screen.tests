@@ -205,7 +205,9 @@ test "coming back shows the notes, where he had got to and the status" {
 
       1. What key is the TUBA in?  ________
 
-    He'd got as far as "...mabel part two"
+    He'd got as far as this:
+
+        —mabel part two—
 
       | Bus in 22 min. He's on: MABEL, 2 of 4 told
       | Need: TUBA
@@ -215,9 +217,10 @@ test "coming back shows the notes, where he had got to and the status" {
     """
 }
 
-test "it doesn't say where he had got to in a story that's finished" {
-  expect coming_back(played([:murmur, :murmur, :murmur]).0, 3)
-    .contains("  Drained: GOOSE.\n\n  | Bus in")
+test "it shows the end of a story that's finished" {
+  expect coming_back(played([:murmur, :murmur, :murmur]).0, 3).contains(
+    "  Drained: GOOSE.\n\nHe'd got as far as this:\n\n    —goose part four.\n\n  | Bus in"
+  )
 }
 
 test "coming back shows his latest passage as its turn had it, and no other" (

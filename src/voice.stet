@@ -24,6 +24,11 @@ pub fn speak(talk: Talk, move: Move, turn: Turn) -> List<Text> {
   paragraphs
 }
 
+// The last that he has told of the tale that he's on. He has to have made his opening.
+pub fn latest_passage(talk: Talk) -> Text {
+  passage(talk.life.tales[talk.current], talk.channels[talk.current].told - 1)
+}
+
 // All that's left of a tale that was cut off, in one go.
 pub fn rest_of(talk: Talk, cut_off: Int) -> List<Text> {
   tale = talk.life.tales[cut_off]
@@ -149,12 +154,9 @@ fn burst(talk: Talk, tale: Tale) -> Text {
 }
 
 // He repeats the last few words before the passage that he resumes with.
-fn cue(tale: Tale, at: Int) -> Text { "I'd got as far as {last_words(tale, at)}" }
-
-// Quotes the end of a tale's first `told` passages.
-pub fn last_words(tale: Tale, told: Int) -> Text {
-  words = tale.passages[told - 1].text.words().list()
-  "\"...{words.last_items(cue_words).join(" ")}\""
+fn cue(tale: Tale, at: Int) -> Text {
+  words = tale.passages[at - 1].text.words().list()
+  "I'd got as far as \"...{words.last_items(cue_words).join(" ")}\""
 }
 
 fn recap(talk: Talk, at: Int) -> Text {
