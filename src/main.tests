@@ -862,6 +862,23 @@ test "a bus that can't be caught is refused, with the soonest that can" with sce
   })
 }
 
+test "a refusal doesn't say that more time is needed, since the search can miss a win"
+    with scenarios {
+  set_time_limit(120s)
+
+  words = "hilda mm mm mm station mm mm bandstand mm helmet wait mm parrot mm mm mm mm pruitt "
+    + "chapel mm mm logbook banana mm logbook pruitt chapel library mm mm mm mm wait mm fenwick "
+    + "siren mm crank mm mm mm siren mm mm"
+  with_game(() => {
+    won = run_command("--seed 27 --minutes 50", input: words.replace(" ", "\n"))
+    expect won.stdout.contains("You catch the bus with 5 minutes to spare.")
+    expect run_command("--seed 27 --minutes 45", input: "mm\n") == CommandResult {
+      exit_code: 2,
+      stderr: "dam-keeper: --minutes: no way was found to win in 45, but 50 will do (see --help)\n",
+    }
+  })
+}
+
 test "without --seed, the keeper is one who can be won in the time" with scenarios {
   set_time_limit(120s)
 
