@@ -851,6 +851,11 @@ fn too_soon(least: Int) -> CommandResult {
   }
 }
 
+fn no_way_found(asked: Int, least: Int) -> CommandResult {
+  problem = "--minutes: no way was found to win in {asked}, but {least} will do"
+  CommandResult { exit_code: 2, stderr: "dam-keeper: {problem} (see --help)\n" }
+}
+
 test "a bus that can't be caught is refused, with the soonest that can" with scenarios {
   set_time_limit(120s)
 
@@ -876,6 +881,21 @@ test "a refusal doesn't say that more time is needed, since the search can miss 
       exit_code: 2,
       stderr: "dam-keeper: --minutes: no way was found to win in 45, but 50 will do (see --help)\n",
     }
+  })
+}
+
+test "a refusal gives the player's N and the least that's accepted, and claims no more"
+    with scenarios {
+  set_time_limit(120s)
+
+  keeper = each("", "--seed 3", "--seed=-1")
+  with_game(() => {
+    refused = run_command("{keeper} --minutes 1")
+    numbers = refused.stderr.words().filter_map(word => word.trim_suffix(",").to_int())
+    least = numbers.last() else panic("it names a time")
+    expect refused == no_way_found(1, least)
+    expect run_command("{keeper} --minutes {least - 1}") == no_way_found(least - 1, least)
+    expect run_command("{keeper} --minutes {least}").stdout.contains("Bus in {least - 1} min.")
   })
 }
 
