@@ -1,10 +1,7 @@
 # Notes
 
 ## Open questions
-Should `--minutes` be able to set a bus that can't be caught? Its ticket allows any N from 1 to 999,
-but doesn't lift rule 6, and no keeper that the game picks can be won in under 30 minutes. Rule 6 is
-kept, so an N is refused unless the game finds a way to win in that time. Its search can miss the
-very quickest way, so it may also refuse an N that perfect play would just meet.
+None.
 
 ## Rules that must always hold
 1. He never changes the subject out of nowhere. Either he has named the new subject in the story
@@ -71,9 +68,10 @@ very quickest way, so it may also refuse an N that perfect play would just meet.
 - Each keeper's usual first bus, from 46 to 128 minutes after his opening, is to stay as it is,
   though murmuring alone wins for 855 of the 100,000 keepers, such as 315.
 - With `--minutes N`, the first bus leaves N minutes after the player arrives, and the opening takes
-  the first. An N that isn't a whole number from 1 to 999, or is too soon for a new visit to be won,
-  prints nothing on standard output, names `--minutes` on standard error, touches no diary, and
-  exits with 2. If it's too soon, the error gives the least N that would do.
+  the first. An N that isn't a whole number from 1 to 999, or in which the game finds no way to win
+  a new visit, prints nothing on standard output, names `--minutes` on standard error, touches no
+  diary, and exits with 2. The search needn't find the very quickest way, so its error says only
+  `--minutes: no way was found to win in 45, but 50 will do`, with the least N that's accepted.
 - With `--minutes` and no `--seed`, the game picks a keeper who can be won in that time. The tighter
   the race, the fewer there are to pick from.
 - After a win, he finishes by letter whatever is still cut off. After a missed bus or `quit`, it

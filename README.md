@@ -162,8 +162,8 @@ time, the diary is refused.
 - That his hints are true as he words them, `wait` always has somewhere to send him in a flood,
   murmuring gets every story told in the end, and a full story soon gets its turn among other full
   ones.
-- That the search finds quicker wins than the usual bus is timed by, that the N in its refusal will
-  do, and that a keeper is picked to suit N.
+- That the search finds quicker wins than the usual bus is timed by, that its refusal offers the
+  least N that's accepted, and that a keeper is picked to suit N.
 - That a bad `--minutes` is refused before any diary is made or changed, and that N changes no
   printed word but the times.
 - That a newcomer who follows his hints usually wins, and a player who never steers seldom does.

@@ -136,7 +136,10 @@ fn main() -> u8 {
   play(options) catch e {
     TooSoon(bus) = e else return io.report(1, "dam-keeper: {e}")
     return cli.report(
-      cli.invalid("dam-keeper", "--minutes has to be at least {bus.least}, to leave time to win")
+      cli.invalid(
+        "dam-keeper",
+        "--minutes: no way was found to win in {bus.asked}, but {bus.least} will do",
+      )
     )
   }
 

@@ -844,23 +844,18 @@ test "--minutes has to be a whole number from 1 to 999" with scenarios {
   })
 }
 
-fn too_soon(least: Int) -> CommandResult {
-  CommandResult {
-    exit_code: 2,
-    stderr: "dam-keeper: --minutes has to be at least {least}, to leave time to win (see --help)\n",
-  }
-}
-
 fn no_way_found(asked: Int, least: Int) -> CommandResult {
   problem = "--minutes: no way was found to win in {asked}, but {least} will do"
   CommandResult { exit_code: 2, stderr: "dam-keeper: {problem} (see --help)\n" }
 }
 
-test "a bus that can't be caught is refused, with the soonest that can" with scenarios {
+test "a bus that's too soon is refused, with the soonest that's accepted" with scenarios {
   set_time_limit(120s)
 
+  minutes = each(1, 32)
   with_game(() => {
-    expect run_command("--seed 68 --diary dam.diary --minutes {each(1, 32)}") == too_soon(33)
+    expect run_command("--seed 68 --diary dam.diary --minutes {minutes}")
+      == no_way_found(minutes, 33)
     expect read_file("dam.diary") is none
     expect with_diary("--seed 68 --minutes 33", "").contains("Bus in 32 min.")
     expect with_diary("", "").contains("Bus in 32 min.")
@@ -877,10 +872,7 @@ test "a refusal doesn't say that more time is needed, since the search can miss 
   with_game(() => {
     won = run_command("--seed 27 --minutes 50", input: words.replace(" ", "\n"))
     expect won.stdout.contains("You catch the bus with 5 minutes to spare.")
-    expect run_command("--seed 27 --minutes 45", input: "mm\n") == CommandResult {
-      exit_code: 2,
-      stderr: "dam-keeper: --minutes: no way was found to win in 45, but 50 will do (see --help)\n",
-    }
+    expect run_command("--seed 27 --minutes 45", input: "mm\n") == no_way_found(45, 50)
   })
 }
 
@@ -917,7 +909,7 @@ test "without --seed, the keeper still varies, and a bus is refused if none woul
 
   with_game(() => {
     expect Set.of(List.filled_by(3, _ => run_command("--minutes 50").stdout)).size > 1
-    expect run_command("--minutes 29") == too_soon(30)
+    expect run_command("--minutes 29") == no_way_found(29, 30)
   })
 }
 

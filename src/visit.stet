@@ -14,8 +14,9 @@ const spare_minutes = 15
 // What the player may ask for, from his arrival to the first bus.
 pub type Minutes = Int where 1 <= it <= 999
 
-// No way was found to win before the bus that was asked for. `least` would be long enough.
-pub data TooSoon { least: Int }
+// No way was found to win before the bus that was asked for. There may be one, but `least` is the
+// soonest that's accepted.
+pub data TooSoon { asked: Minutes, least: Int }
 
 // The player's notes hold his latest hint about each subject, and nothing that he hasn't said.
 pub type Visit {
@@ -73,7 +74,7 @@ pub fn Visit.with_bus(take life: Life, minutes: Minutes) -> Visit {
 
   start = Talk.new(life)
   least = race.winning_moves(start, minutes).size
-  if least > minutes { fail TooSoon { least } }
+  if least > minutes { fail TooSoon { asked: minutes, least } }
   Visit { talk: start, minutes }
 }
 

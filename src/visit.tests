@@ -108,7 +108,8 @@ test "a chosen bus is refused unless there's a way to catch it" {
   set_time_limit(120s)
 
   keeper = life.generate(22717)
-  expect Visit.with_bus(keeper, each(1, 29)) fails TooSoon { least: 30 }
+  expect Visit.with_bus(keeper, 1) fails TooSoon { asked: 1, least: 30 }
+  expect Visit.with_bus(keeper, 29) fails TooSoon { asked: 29, least: 30 }
 
   var state = Visit.with_bus(keeper, 30)
   for move in race.winning_moves(state.talk, 30) { _ = state.play(move) }

@@ -47,7 +47,7 @@ expect_text 'My grandfather was foreman at the CREAMERY'
 status=0
 "$PROGRAM" --seed 34452 --minutes 1 < /dev/null > printed 2> out || status=$?
 [ "$status" -eq 2 ] && [ ! -s printed ] || { echo "one minute wasn't refused"; exit 1; }
-least=$(sed -n 's/.*--minutes has to be at least \([0-9]*\),.*/\1/p' out)
+least=$(sed -n 's/.*--minutes: no way was found to win in 1, but \([0-9]*\) will do.*/\1/p' out)
 "$PROGRAM" --seed 34452 --minutes "$least" < /dev/null > out
 expect_text "Bus in $((least - 1)) min."
 
