@@ -26,8 +26,8 @@ None.
 15. Until the first bus goes, the same keeper says the same things to the same moves, whatever
     `--minutes` is.
 16. Stepping out and coming back never moves the bus.
-17. When he says that he's just coming to a subject, he names it in that turn or later in that story.
-    When he says that he has gone past it, he has.
+17. When he says that he's just coming to a subject, he names it in that turn or later in that
+    story. When he says that he has gone past it, he has.
 18. A diary that was saved with a fingerprint of its keeper's life never opens on a different life.
     Every save writes one.
 19. Coming back always shows me his latest passage, unless I've won, and never one that he hasn't
@@ -45,9 +45,9 @@ None.
   that story work again.
 - A hint gives the last story on a quickest way to a subject, and there may be other ways. If he
   sends the player back to a finished story for a new subject, he says that he has told it.
-- If that way is the story that the turn leaves him on, he's "just coming to" a new subject that's in
-  the turn's passage or recap, or later in the story. Otherwise he says "I've gone past that. Ask me
-  again.", even if the words that he quotes on a return name it. Either way it goes into the notes.
+- If that way is the story that the turn leaves him on, he's "just coming to" a new subject that's
+  in the turn's passage or recap, or later in the story. Otherwise he says "I've gone past that. Ask
+  me again.", even if the words that he quotes on a return name it. Both go into the notes.
 - When a story ends and the player doesn't steer, he prefers a new story, then one that was cut off,
   then a fact, and then a recap. An interruption with nothing cut off sends him the same way. If
   no story is open either, which can happen when he has named only a fact that waits, he carries on.
@@ -86,8 +86,8 @@ None.
   same way. If the disk also fails to undo that write, the error says that the diary may hold a turn
   that wasn't printed.
 - A diary whose keeper now has a different life is refused in that way too, with "the tales have
-  changed since it was saved", before its bus, its moves, `--seed` or `--minutes` are looked at. Editing
-  its keeper's number or its fingerprint gets the same refusal.
+  changed since it was saved", before its bus, its moves, `--seed` or `--minutes` are looked at.
+  Editing its keeper's number or its fingerprint gets the same refusal.
 - If something else changes the diary during a run, such as a second run, the next move is refused
   as a failed write is. If the diary is deleted, the next move writes it again.
 - Coming back, in spring too, shows the latest passage told of the story that he's on, even if that

@@ -49,8 +49,8 @@ it. Once you've won, a run just shows the form. The diary keeps the bus, so you 
 `--minutes` again.
 
 Coming back shows the whole of the latest passage of the story that he's on, in case a kill or a
-full disk kept it from you. His reply or recap in such a turn isn't shown again, and nor is a winning
-turn that went unprinted, though its answer is on the form.
+full disk kept it from you. His reply or recap in such a turn isn't shown again, and nor is a
+winning turn that went unprinted, though its answer is on the form.
 
 FILE holds the keeper's number, a fingerprint of his life, any `--minutes` and your moves, and none
 of his words. Each run checks that bus and plays those moves again, which takes about a second for

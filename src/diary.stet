@@ -104,7 +104,8 @@ pub fn Diary.encode(self) -> Text {
   json.encode(SavedDiary { keeper: @seed, fingerprint, first_bus: @first_bus, entries: @entries })
 }
 
-// Returns none unless this is a whole diary, of a visit that could have been played.
+// Returns none unless this is a whole diary, of a visit that could have been played. Fails if
+// it was saved with another life.
 pub fn decode(contents: [u8]) -> Diary? {
   claim if succeeds and result is some(diary) { diary.visit.talk.turns > 0 }
   claim every saved: SavedDiary {

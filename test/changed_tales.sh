@@ -1,6 +1,6 @@
 #!/bin/sh
-# Saves diaries with the built program, $PROGRAM, and opens them in copies of the game that are built
-# with other tales.
+# Saves diaries with the built program, $PROGRAM, and opens them in copies of the game that are
+# built with other tales.
 set -eu
 
 project=$(dirname "$0")/..
@@ -25,7 +25,7 @@ expect_refused() {
   [ "$status" -eq 1 ] && [ ! -s out ] || fail "$1 wasn't refused"
   grep -q "$1.*the tales have changed" error || fail "$1 was refused for another reason"
   cmp "$1" before
-  "$PROGRAM" --diary "$1" < /dev/null > out 2> error || fail "$1 doesn't open with the tales put back"
+  "$PROGRAM" --diary "$1" < /dev/null > out 2> error || fail "$1 doesn't open with the old tales"
 }
 
 yes mm | head -n 20 | "$PROGRAM" --seed 0 --diary begun.diary > out
