@@ -42,5 +42,15 @@ pub fn understand(line: Str, life: Life) -> Command {
   :say(:stray(first))
 }
 
+// The plainest line that he understands as this move.
+pub fn line_for(move: Move, life: Life) -> Text {
+  match move {
+    :murmur => "mm"
+    :interruption => "wait"
+    :subject(tale) => unicode.lower(life.tales[tale].word)
+    :stray(word) => unicode.lower(word)
+  }
+}
+
 // Such as "MM", "HMMM" or "MHM".
 fn is_hum(word: Str) -> Bool { word.bytes.all(letter => letter is 'M' | 'H') }

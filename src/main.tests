@@ -13,12 +13,50 @@ import ./visit { Visit }
 
 fn with_game(scene: fn()) { scenarios.run(main, autostart: false, scene) }
 
+// Runs the game to its end, and types these lines.
+fn run_game(options: Str, lines: [Text] = []) -> CommandResult {
+  run_command(options, input: lines.map(line => "{line}\n").join(""))
+}
+
+// All that's printed by a run that has to succeed.
+fn printed(options: Str, lines: [Text] = []) -> Text {
+  run = run_game(options, lines)
+  expect run.exit_code == 0 and run.stderr == ""
+  run.stdout
+}
+
+fn with_diary(options: Str = "", lines: [Text] = []) -> Text {
+  printed("--diary dam.diary {options}", lines)
+}
+
+// A line for each word.
+fn word_by_word(text: Str) -> List<Text> { text.words().map(word => copy word) }
+
+// A line for each move.
+fn lines_for(seed: Int, moves: [Move]) -> List<Text> {
+  keeper = life.generate(seed)
+  moves.map(move => input.line_for(move, keeper))
+}
+
+// A phrase may be wrapped anywhere, so it's looked for in this.
+fn on_one_line(text: Str) -> Text { text.words().list().join(" ") }
+
+// What's printed for each of these lines, from its echo on, with each turn on one line.
+fn answers(seed: Int, lines: [Text]) -> List<Text> {
+  on_one_line(printed("--seed={seed}", lines)).split_text(" > ").list()[1..].map(turn => copy turn)
+}
+
+// The keeper's number, from the title.
+fn seed_shown(text: Str) -> Text {
+  text.lines()[0].trim_prefix("THE DAM KEEPER TALKS (keeper ").trim_suffix(")")
+}
+
 test "a seed repeats a visit, and one that wasn't chosen is shown" with scenarios {
   with_game(() => {
-    first = run_command("", input: "mm\nwait\n")
-    seed = first.stdout.lines()[0].trim_prefix("THE DAM KEEPER TALKS (keeper ").trim_suffix(")")
+    first = run_game("", ["mm", "wait"])
+    seed = seed_shown(first.stdout)
     expect first.exit_code == 0 and first.stderr == ""
-    expect run_command("--seed {seed}", input: "mm\nwait\n") == first
+    expect run_game("--seed {seed}", ["mm", "wait"]) == first
   })
 }
 
@@ -34,34 +72,32 @@ test "he answers each line as it comes, and quit ends the visit" with scenarios 
   })
 }
 
-test "any bytes at all get whole lines that are safe to print" (input: List<u8>) with scenarios {
+test "any bytes at all get whole lines that are safe to print" (typed: List<u8>) with scenarios {
   with_game(() => {
-    run = run_command("--seed 1", input: input)
+    run = run_command("--seed 1", input: typed)
     expect run.exit_code == 0 and run.stdout.ends_with("\n")
     expect run.stdout.bytes.all(byte => byte >= ' ' or byte == '\n')
   })
 }
 
+test "the last line counts even if no newline ends it" with scenarios {
+  with_game(() => {
+    expect run_command("--seed 1", input: "mm\nwait") == run_game("--seed 1", ["mm", "wait"])
+  })
+}
+
 test "a seed has to be a number" with scenarios {
   with_game(() => {
-    run = run_command("--seed goose")
+    run = run_game("--seed goose")
     expect run.exit_code == 2 and run.stdout == ""
   })
 }
 
-// Plays these moves against this keeper, and returns all that's printed, on one line.
-fn transcript(seed: Int, moves: [Move]) -> Text {
-  start = Talk.new(life.generate(seed))
-  typed = moves.map(move => screen.echo(start, move)).join("").replace("> ", "")
-  run = run_command("--seed={seed}", input: typed)
-  expect run.exit_code == 0 and run.stderr == ""
-  run.stdout.words().list().join(" ")
-}
-
 test "typing the guide's moves fills in the form" (seed: u16) with scenarios {
   keeper = life.generate(seed)
+  moves = guide.winning_moves(Talk.new(keeper))[1..] + [Move.murmur]
   with_game(() => {
-    text = transcript(seed, guide.winning_moves(Talk.new(keeper))[1..] + [Move.murmur])
+    text = on_one_line(printed("--seed={seed}", lines_for(seed, moves)))
     expect text.contains("You catch the bus with 15 minutes to spare.")
       and text.ends_with("THE END")
     for fact in keeper.tales.filter_map(tale => tale.fact) {
@@ -72,16 +108,10 @@ test "typing the guide's moves fills in the form" (seed: u16) with scenarios {
 
 test "notes and help take no time" with scenarios {
   with_game(() => {
-    plain = run_command("--seed 1", input: "mm\n").stdout.cut_text("> mm").1
+    plain = run_game("--seed 1", ["mm"]).stdout.cut_text("> mm").1
     expect plain is not none
-    expect run_command("--seed 1", input: "notes\nhelp\nmm\n").stdout.cut_text("> mm").1 == plain
+    expect run_game("--seed 1", ["notes", "help", "mm"]).stdout.cut_text("> mm").1 == plain
   })
-}
-
-// What's printed after each of these lines, with each turn on one line.
-fn answers(seed: Int, lines: [Text]) -> List<Text> {
-  text = run_command("--seed={seed}", input: lines.join("\n")).stdout.words().list().join(" ")
-  text.split_text(" > ").list()[1..].map(turn => copy turn)
 }
 
 test "he doesn't say that there's no way to a subject that he's about to name" with scenarios {
@@ -121,9 +151,10 @@ test "a subject that he has passed still goes into the notes" with scenarios {
 }
 
 test "he may have passed a subject in the story that he goes back to" with scenarios {
-  words = "station mm mm pruitt mm mm silas chapel marrow silas padlock mm pruitt lomax"
+  lines =
+    word_by_word("station mm mm pruitt mm mm silas chapel marrow silas padlock mm pruitt lomax")
   with_game(() => {
-    said = answers(7, words.words().map(word => copy word))
+    said = answers(7, lines)
     expect said[0].starts_with("station The STATION? I'm just coming to that")
     expect said[13].starts_with(
       "lomax LOMAX? I've gone past that. Ask me again. I never finished, did I? Back to the CHAPEL."
@@ -182,7 +213,7 @@ test "a subject, help and notes all come before a wait or a stop" with scenarios
 
 test "he answers a first wait that leaves him on his story, and it takes a minute" with scenarios {
   with_game(() => {
-    after_wait = run_command("--seed 4", input: "wait\nwait\n").stdout.cut_text("> wait\n\n").1
+    after_wait = run_game("--seed 4", ["wait", "wait"]).stdout.cut_text("> wait\n\n").1
     expect (after_wait else "") == """
       Wait? There's nothing to go back to, so I'll press on.
 
@@ -227,8 +258,8 @@ test "the help gives both things that wait does, on arrival and when asked" with
   entry = "\n  wait         An interruption. He goes back to the last story cut off.\n"
     + "               If there's none, he changes the subject if he can.\n"
   with_game(() => {
-    expect run_command("--seed 7").stdout.count(entry) == 1
-    expect run_command("--seed 7", input: "help\n").stdout.count(entry) == 2
+    expect run_game("--seed 7").stdout.count(entry) == 1
+    expect run_game("--seed 7", ["help"]).stdout.count(entry) == 2
   })
 }
 
@@ -236,7 +267,7 @@ test "the help ends by telling of the diary, with or without one" with scenarios
   ending =
     "notes, help, quit.\nStart with --diary FILE to keep a visit, even past a missed bus.\n\n"
   with_game(() => {
-    expect run_command(each("", "--diary dam.diary"), input: "help\n").stdout.count(ending) == 2
+    expect run_game(each("", "--diary dam.diary"), ["help"]).stdout.count(ending) == 2
   })
 }
 
@@ -305,7 +336,7 @@ fn check_letter(keeper: Life, told: [Int], letter: Str) {
 // Checks all that's printed for a visit, and returns how many tales the letter had to finish.
 fn check_visit(seed: Int, moves: [Move]) -> Int {
   keeper = life.generate(seed)
-  text = transcript(seed, moves)
+  text = on_one_line(printed("--seed={seed}", lines_for(seed, moves)))
   expect text.ends_with("THE END")
   (spoken, letter) = text.cut_text("On Thursday a letter comes. ")
   told = check_by_ear(keeper, spoken.split_text(" > ").list())
@@ -395,27 +426,17 @@ test "at any point in a visit, a sentence that interrupts does just what wait do
   plays: List<Play>,
 ) with scenarios {
   sentences: List<Text> = ["Oh, wait!", "please stop", "mm, don't STOP now", "Sorry, what?"]
-  start = Talk.new(life.generate(seed))
-  var plain = "", wordy = ""
-  for at, move in random_moves(seed, plays) {
-    line = screen.echo(start, move).replace("> ", "")
-    plain += line
-    wordy += if move is :interruption { "{sentences[at % sentences.size]}\n" } else { line }
-  }
+  plain = lines_for(seed, random_moves(seed, plays))
+  wordy = List.filled_by(plain.size, at => {
+    if plain[at] == "wait" { sentences[at % sentences.size] } else { plain[at] }
+  })
 
   with_game(() => {
-    expect run_command("--seed={seed}", input: wordy) == run_command("--seed={seed}", input: plain)
+    expect run_game("--seed={seed}", wordy) == run_game("--seed={seed}", plain)
   })
 }
 
 const stepping_out: Text = "\nYou step out for some air. He holds his breath.\n\n"
-
-// Types each of these words on a line of its own, and returns all that's printed.
-fn with_diary(options: Str, words: Str) -> Text {
-  run = run_command("--diary dam.diary {options}", input: words.words().list().join("\n"))
-  expect run.exit_code == 0 and run.stderr == ""
-  run.stdout
-}
 
 test "a player who steps out comes back to the same place" with scenarios {
   reminder = """
@@ -441,18 +462,19 @@ test "a player who steps out comes back to the same place" with scenarios {
 
     """
   with_game(() => {
-    plain = run_command("--seed 7", input: "padlock\ncuthbert\npruitt\nmm\nwait\nhelp\n").stdout
+    plain = run_game("--seed 7", ["padlock", "cuthbert", "pruitt", "mm", "wait", "help"]).stdout
     (before, after) = plain.trim_suffix("\n{screen.walking_out()}").cut_text("> mm")
-    expect with_diary("--seed 7", "padlock cuthbert pruitt quit") == before + stepping_out
-    expect with_diary("--seed 7", "") == reminder + stepping_out
-    expect with_diary("", "mm wait help") == "{reminder}> mm{after else ""}{stepping_out}"
+    expect with_diary("--seed 7", ["padlock", "cuthbert", "pruitt", "quit"])
+      == before + stepping_out
+    expect with_diary("--seed 7") == reminder + stepping_out
+    expect with_diary("", ["mm", "wait", "help"]) == "{reminder}> mm{after else ""}{stepping_out}"
   })
 }
 
 test "an opening that was saved and never printed is shown whole" with scenarios {
   with_game(() => {
     write_file("dam.diary", `{"keeper":7,"entries":["murmur"]}`)
-    expect with_diary("", "mm mm mm").contains("""
+    expect with_diary("", ["mm", "mm", "mm"]).contains("""
       ________
 
       He'd got as far as this:
@@ -466,7 +488,7 @@ test "an opening that was saved and never printed is shown whole" with scenarios
       """)
 
     // So is the end of the story.
-    expect with_diary("", "mm").contains("""
+    expect with_diary("", ["mm"]).contains("""
         Drained: CREAMERY.
 
       He'd got as far as this:
@@ -482,8 +504,9 @@ test "an opening that was saved and never printed is shown whole" with scenarios
 
 test "after a recap, coming back shows the last passage of that story" with scenarios {
   with_game(() => {
-    expect with_diary("--seed 7", "pruitt mm mm mm creamery pruitt").contains("I've told you about")
-    expect with_diary("", "").contains("""
+    expect with_diary("--seed 7", word_by_word("pruitt mm mm mm creamery pruitt"))
+      .contains("I've told you about")
+    expect with_diary().contains("""
       He'd got as far as this:
 
           —a monastery. One of the silent ones. He says he thinks of me every day,
@@ -495,17 +518,15 @@ test "after a recap, coming back shows the last passage of that story" with scen
 }
 
 test "a diary remembers a keeper that the player didn't choose" with scenarios {
-  with_game(() => {
-    expect with_diary("", "").lines()[0] == with_diary("", "").lines()[0]
-  })
+  with_game(() => { expect with_diary().lines()[0] == with_diary().lines()[0] })
 }
 
 // These get two facts from keeper 68, and miss the bus.
-const two_facts: Text = """
+const two_facts: List<Text> = word_by_word("""
   mm mm mm helmet mm mm olive helmet library mm siren mm mm siren wilfred crank wait library mm
   siren parrot quarry wait wait wilfred parrot quarry crank mm mm barometer mm mm mm tunnel
   chapel mm barometer padlock mm tunnel padlock ezra padlock helmet wait ezra crank
-  """
+  """)
 
 test "a player who misses the bus wins in the spring" with scenarios {
   spring = """
@@ -544,14 +565,14 @@ test "a player who misses the bus wins in the spring" with scenarios {
 
     """
   with_game(() => {
-    plain = run_command("--seed 68", input: two_facts.words().list().join("\n")).stdout
+    plain = run_game("--seed 68", two_facts).stdout
     expect with_diary("--seed 68", two_facts) == plain.replace("THE END", "TO BE CONTINUED")
 
-    second = with_diary("--seed 68", "mm")
+    second = with_diary("--seed 68", ["mm"])
     expect second.starts_with("{spring}> mm\n\n(A button flies off his cardigan.)\n")
     expect second.contains("something's given. Back to EZRA!") and second.ends_with(stepping_out)
 
-    third = with_diary("", "wait cyril crank mm mm mm wait")
+    third = with_diary("", word_by_word("wait cyril crank mm mm mm wait"))
     expect third.contains("You come back in.") and third.contains("Bus in 22 min. He's on: EZRA")
     expect third.contains("as far as this:\n\n    —his knee. A twinge, rising.")
     expect third.contains(
@@ -559,7 +580,7 @@ test "a player who misses the bus wins in the spring" with scenarios {
     )
 
     kept = read_file("dam.diary")
-    expect with_diary("", "mm") == won and read_file("dam.diary") == kept
+    expect with_diary("", ["mm"]) == won and read_file("dam.diary") == kept
 
     // It doesn't wait for a move.
     expect start_command("--diary dam.diary").wait_for_exit(1s) == 0
@@ -569,8 +590,8 @@ test "a player who misses the bus wins in the spring" with scenarios {
 test "a winter passes once, even if the player makes no move" with scenarios {
   with_game(() => {
     _ = with_diary("--seed 68", two_facts)
-    spring = with_diary("", "")
-    expect with_diary("", "") == spring.replace(
+    spring = with_diary()
+    expect with_diary() == spring.replace(
       "You hide in the spare room until spring. He has kept the place.",
       "You come back in. He hasn't moved.",
     )
@@ -584,9 +605,9 @@ fn refusal(file: Str, trouble: Str) -> CommandResult {
 
 test "another keeper's diary is refused, whether it's under way or at a missed bus" with scenarios {
   with_game(() => {
-    _ = with_diary("--seed 68", each("mm", two_facts))
+    _ = with_diary("--seed 68", each(two_facts[..1], two_facts[..]))
     kept = read_file("dam.diary")
-    expect run_command("--diary dam.diary --seed 8", input: "mm\n")
+    expect run_game("--diary dam.diary --seed 8", ["mm"])
       == refusal("dam.diary", "is a diary of keeper 68, not of keeper 8")
     expect read_file("dam.diary") == kept
   })
@@ -604,9 +625,9 @@ fn tales_changed() -> CommandResult {
 
 test "twenty murmurs aren't taken up in another life" with scenarios {
   with_game(() => {
-    _ = with_diary("--seed 0", "mm ".repeat(20))
+    _ = with_diary("--seed 0", word_by_word("mm ".repeat(20)))
     change_keeper(0, 1)
-    expect run_command("--diary dam.diary") == tales_changed()
+    expect run_game("--diary dam.diary") == tales_changed()
   })
 }
 
@@ -623,22 +644,21 @@ test "however far a visit has got, its diary opens only on the life that it was 
   if other == seed { return }
   moves = if is_guided { guided_moves(seed, 0, []) } else { random_moves(seed, plays) }
   start = Talk.new(life.generate(seed))
-  typed = moves.first_items(turns).map(move => screen.echo(start, move)).join("").replace("> ", "")
 
   // This bus is too soon for many other keepers, and their moves seldom fit either.
   bus = if has_chosen_bus { "--minutes {guide.winning_moves(start).size}" } else { "" }
   with_game(() => {
-    _ = with_diary("--seed {seed} {bus}", typed)
+    _ = with_diary("--seed {seed} {bus}", lines_for(seed, moves.first_items(turns)))
 
     // If the bus was missed, the second round is in the spring.
     for _ in 0..2 {
       change_keeper(seed, other)
       kept = read_file("dam.diary")
-      expect run_command("--diary dam.diary", input: "mm\n") == tales_changed()
+      expect run_game("--diary dam.diary", ["mm"]) == tales_changed()
       expect read_file("dam.diary") == kept
 
       change_keeper(other, seed)
-      expect with_diary("", "").starts_with("THE DAM KEEPER TALKS (keeper {seed})")
+      expect with_diary().starts_with("THE DAM KEEPER TALKS (keeper {seed})")
     }
   })
 }
@@ -647,12 +667,12 @@ test "a diary that doesn't say which life it's of is covered from its next save"
   unchecked = `{"keeper":7,"entries":["murmur"]}`
   with_game(() => {
     write_file("dam.diary", unchecked)
-    expect with_diary("", "notes").contains("He's on: CREAMERY, 1 of 4 told")
+    expect with_diary("", ["notes"]).contains("He's on: CREAMERY, 1 of 4 told")
     expect read_file("dam.diary") == unchecked
 
-    _ = with_diary("", "mm")
+    _ = with_diary("", ["mm"])
     change_keeper(7, 8)
-    expect run_command("--diary dam.diary") == tales_changed()
+    expect run_game("--diary dam.diary") == tales_changed()
   })
 }
 
@@ -660,7 +680,7 @@ test "a file that isn't a whole diary is refused" with scenarios {
   contents = each("", "eggs\ncandles\n", `{"keeper":7,"entries":["murmur"]`)
   with_game(() => {
     write_file("shopping.txt", contents)
-    expect run_command("--diary shopping.txt", input: "mm\n")
+    expect run_game("--diary shopping.txt", ["mm"])
       == refusal("shopping.txt", "can't be read as a whole diary")
     expect read_file("shopping.txt") == contents
   })
@@ -668,7 +688,7 @@ test "a file that isn't a whole diary is refused" with scenarios {
 
 test "a diary that can't be made is refused" with scenarios {
   with_game(() => {
-    expect run_command("--diary attic/dam.diary")
+    expect run_game("--diary attic/dam.diary")
       == refusal("attic/dam.diary", "no such file or folder")
   })
 }
@@ -684,7 +704,7 @@ test "a kill, a power cut or a failing disk loses nothing that was printed" with
   with_game(() => {
     if is_spring { _ = with_diary("--seed 68", two_facts) }
     before = steps_kept()
-    run = simulate(() => run_command("--seed 68 --diary dam.diary", input: "mm\nwait\n"))
+    run = simulate(() => run_game("--seed 68 --diary dam.diary", ["mm", "wait"]))
     unprinted = steps_kept() - before - run.stdout.count("| Bus in")
 
     // A step may be saved and not printed only if the run is killed, its output is lost, or the
@@ -703,9 +723,9 @@ test "whatever stops a run, the next shows each passage that was saved and not p
     with scenarios {
   opening = life.generate(7).tales[0].passages
   with_game(() => {
-    first = simulate(() => run_command("--seed 7 --diary dam.diary", input: "mm\nmm\nmm\n"))
+    first = simulate(() => run_game("--seed 7 --diary dam.diary", ["mm", "mm", "mm"]))
     saved = steps_kept()
-    heard = (first.stdout + with_diary("--seed 7", "")).words().list().join(" ")
+    heard = on_one_line(first.stdout + with_diary("--seed 7"))
 
     // If nothing was saved, the second run begins the visit.
     for at, passage in opening { expect heard.contains(passage.text) == (at < max(saved, 1)) }
@@ -717,13 +737,13 @@ test "a write that fails stops the game at the last printed turn" with scenarios
     game = start_command("--seed 7 --diary dam.diary")
     game.type_text("mm\n")
     expect becomes_true(1s, () => game.stdout().contains("Bus in 60 min"))
-    printed = game.stdout()
+    before = game.stdout()
     set_disk_fault(:full)
     game.type_text("mm\n")
-    expect game.wait_for_exit(1s) == 1 and game.stdout() == printed
+    expect game.wait_for_exit(1s) == 1 and game.stdout() == before
     expect game.stderr().contains("dam.diary")
     set_disk_fault(:ok)
-    expect with_diary("", "").contains("Bus in 60 min")
+    expect with_diary().contains("Bus in 60 min")
   })
 }
 
@@ -735,7 +755,7 @@ test "a write that fails at any step is undone, whether or not the diary is new"
     before = read_file("dam.diary")
     steps_before = steps_kept()
     main_host().edit_disk(disk => disk.failing_changes = [step])
-    run = run_command("--seed 68 --diary dam.diary")
+    run = run_game("--seed 68 --diary dam.diary")
 
     // A save can do without some steps, such as copying the file's attributes.
     if step > 0 and run.exit_code == 0 {
@@ -751,11 +771,11 @@ test "a run that was left open doesn't overwrite the turns of a later one" with 
   with_game(() => {
     forgotten = start_command("--seed 7 --diary dam.diary")
     expect becomes_true(1s, () => forgotten.stdout().contains("Bus in 61 min"))
-    _ = with_diary("", "pruitt mm")
+    _ = with_diary("", ["pruitt", "mm"])
     forgotten.type_text("mm\n")
     expect forgotten.wait_for_exit(1s) == 1 and not forgotten.stdout().contains("> mm")
     expect forgotten.stderr().contains(`"dam.diary": has been changed by another run`)
-    expect with_diary("", "").contains("Bus in 59 min. He's on: PRUITT")
+    expect with_diary().contains("Bus in 59 min. He's on: PRUITT")
   })
 }
 
@@ -765,12 +785,12 @@ test "runs at the same time keep every turn that they print, and share one winte
     if is_spring { _ = with_diary("--seed 68", two_facts) }
     before = steps_kept()
     runs = simulate(only: [], () => {
-      tasks.map_index(3, _ => run_command("--seed 68 --diary dam.diary", input: "mm\nmm\n"))
+      tasks.map_index(3, _ => run_game("--seed 68 --diary dam.diary", ["mm", "mm"]))
     })
 
-    printed = runs.map(run => run.stdout).join("")
-    expect printed.count("You hide in") + printed.count("The Water Board has sent") == 1
-    expect steps_kept() == before + 1 + printed.count("> mm")
+    text = runs.map(run => run.stdout).join("")
+    expect text.count("You hide in") + text.count("The Water Board has sent") == 1
+    expect steps_kept() == before + 1 + text.count("> mm")
     expect runs.all(run => run.exit_code == 0 or run.stderr.contains("changed by another run"))
   })
 }
@@ -783,7 +803,7 @@ test "stepping out after every move changes no turn, in any season" (seed: u16, 
   var stayed = Visit.new(life.generate(seed))
   _ = stayed.play(:murmur)
   with_game(() => {
-    _ = with_diary("--seed={seed}", "")
+    _ = with_diary("--seed={seed}")
     while not stayed.is_won() {
       if stayed.is_over() { stayed.pass_winter() }
       at = stayed.talk.turns
@@ -797,7 +817,7 @@ test "stepping out after every move changes no turn, in any season" (seed: u16, 
       said = stayed.play(move)
       turn = screen.exchange(stayed, said, has_diary: true)
       ending = if stayed.is_over() { "" } else { stepping_out }
-      expect with_diary("", echo.trim_prefix("> ")).ends_with("{echo}\n{turn}{ending}")
+      expect with_diary("", lines_for(seed, [move])).ends_with("{echo}\n{turn}{ending}")
     }
 
     expect stayed.winters <= 2
@@ -805,26 +825,27 @@ test "stepping out after every move changes no turn, in any season" (seed: u16, 
 }
 
 test "--minutes sets the bus, and changes nothing else that's printed" with scenarios {
-  typed = "padlock\nmm\npruitt\nhelp\nquit\n"
+  lines = word_by_word("padlock mm pruitt help quit")
   with_game(() => {
-    var expected = run_command("--seed 7", input: typed)
+    var expected = run_game("--seed 7", lines)
     for turn in 1..=4 {
       expected.stdout = expected.stdout.replace("Bus in {62 - turn} ", "Bus in {120 - turn} ")
     }
 
     expect expected.stdout.count("Bus in 11") == 4
-    expect run_command("--seed 7 --minutes 120", input: typed) == expected
+    expect run_game("--seed 7 --minutes 120", lines) == expected
   })
 }
 
 test "a chosen bus is caught as the usual one is" with scenarios {
-  words = "mm mm mm helmet mm mm mm library mm mm mm siren mm mm mm parrot quarry mm mm mm "
-    + "barometer mm mm mm padlock mm mm mm helmet crank mm mm mm"
-  typed = words.replace(" ", "\n")
+  lines = word_by_word("""
+    mm mm mm helmet mm mm mm library mm mm mm siren mm mm mm parrot quarry mm mm mm barometer mm mm
+    mm padlock mm mm mm helmet crank mm mm mm
+    """)
   (minutes, margin) = each((40, "with 6 minutes to spare"), (34, "as it pulls away"))
   with_game(() => {
-    usual = run_command("--seed 68", input: typed).stdout.cut_text("(You write down: nineteen").1
-    run = run_command("--seed 68 --minutes {minutes}", input: typed)
+    usual = run_game("--seed 68", lines).stdout.cut_text("(You write down: nineteen").1
+    run = run_game("--seed 68 --minutes {minutes}", lines)
     expect run.exit_code == 0 and run.stdout.contains("You catch the bus {margin}.")
     expect run.stdout.ends_with((usual else "?").replace("with 15 minutes to spare", margin))
   })
@@ -833,13 +854,13 @@ test "a chosen bus is caught as the usual one is" with scenarios {
 test "--minutes has to be a whole number from 1 to 999" with scenarios {
   minutes = each("0", "-5", "1000", "99999999999999999999", "60.5", "goose", "")
   with_game(() => {
-    run = run_command("--seed 7 --diary dam.diary --minutes={minutes}", input: "mm\n")
+    run = run_game("--seed 7 --diary dam.diary --minutes={minutes}", ["mm"])
     expect run.exit_code == 2 and run.stdout == "" and run.stderr.contains("--minutes")
     expect read_file("dam.diary") is none
 
-    expect with_diary("--seed 7 --minutes 999", "").contains("Bus in 998 min.")
+    expect with_diary("--seed 7 --minutes 999").contains("Bus in 998 min.")
     kept = read_file("dam.diary")
-    expect run_command("--seed 7 --diary dam.diary --minutes={minutes}", input: "mm\n") == run
+    expect run_game("--seed 7 --diary dam.diary --minutes={minutes}", ["mm"]) == run
     expect read_file("dam.diary") == kept
   })
 }
@@ -854,11 +875,10 @@ test "a bus that's too soon is refused, with the soonest that's accepted" with s
 
   minutes = each(1, 32)
   with_game(() => {
-    expect run_command("--seed 68 --diary dam.diary --minutes {minutes}")
-      == no_way_found(minutes, 33)
+    expect run_game("--seed 68 --diary dam.diary --minutes {minutes}") == no_way_found(minutes, 33)
     expect read_file("dam.diary") is none
-    expect with_diary("--seed 68 --minutes 33", "").contains("Bus in 32 min.")
-    expect with_diary("", "").contains("Bus in 32 min.")
+    expect with_diary("--seed 68 --minutes 33").contains("Bus in 32 min.")
+    expect with_diary().contains("Bus in 32 min.")
   })
 }
 
@@ -866,13 +886,15 @@ test "a refusal doesn't say that more time is needed, since the search can miss 
     with scenarios {
   set_time_limit(120s)
 
-  words = "hilda mm mm mm station mm mm bandstand mm helmet wait mm parrot mm mm mm mm pruitt "
-    + "chapel mm mm logbook banana mm logbook pruitt chapel library mm mm mm mm wait mm fenwick "
-    + "siren mm crank mm mm mm siren mm mm"
+  lines = word_by_word("""
+    hilda mm mm mm station mm mm bandstand mm helmet wait mm parrot mm mm mm mm pruitt chapel mm mm
+    logbook banana mm logbook pruitt chapel library mm mm mm mm wait mm fenwick siren mm crank mm mm
+    mm siren mm mm
+    """)
   with_game(() => {
-    won = run_command("--seed 27 --minutes 50", input: words.replace(" ", "\n"))
+    won = run_game("--seed 27 --minutes 50", lines)
     expect won.stdout.contains("You catch the bus with 5 minutes to spare.")
-    expect run_command("--seed 27 --minutes 45", input: "mm\n") == no_way_found(45, 50)
+    expect run_game("--seed 27 --minutes 45", ["mm"]) == no_way_found(45, 50)
   })
 }
 
@@ -882,12 +904,12 @@ test "a refusal gives the player's N and the least that's accepted, and claims n
 
   keeper = each("", "--seed 3", "--seed=-1")
   with_game(() => {
-    refused = run_command("{keeper} --minutes 1")
+    refused = run_game("{keeper} --minutes 1")
     numbers = refused.stderr.words().filter_map(word => word.trim_suffix(",").to_int())
     least = numbers.last() else panic("it names a time")
     expect refused == no_way_found(1, least)
-    expect run_command("{keeper} --minutes {least - 1}") == no_way_found(least - 1, least)
-    expect run_command("{keeper} --minutes {least}").stdout.contains("Bus in {least - 1} min.")
+    expect run_game("{keeper} --minutes {least - 1}") == no_way_found(least - 1, least)
+    expect run_game("{keeper} --minutes {least}").stdout.contains("Bus in {least - 1} min.")
   })
 }
 
@@ -896,10 +918,10 @@ test "without --seed, the keeper is one who can be won in the time" with scenari
 
   minutes = each(30, 40, 50, 999)
   with_game(() => {
-    run = run_command("--minutes {minutes}")
-    seed = run.stdout.lines()[0].trim_prefix("THE DAM KEEPER TALKS (keeper ").trim_suffix(")")
+    run = run_game("--minutes {minutes}")
+    seed = seed_shown(run.stdout)
     expect run.exit_code == 0 and run.stdout.contains("Bus in {minutes - 1} min.")
-    expect run_command("--seed {seed} --minutes {minutes}") == run
+    expect run_game("--seed {seed} --minutes {minutes}") == run
   })
 }
 
@@ -908,28 +930,27 @@ test "without --seed, the keeper still varies, and a bus is refused if none woul
   set_time_limit(120s)
 
   with_game(() => {
-    expect Set.of(List.filled_by(3, _ => run_command("--minutes 50").stdout)).size > 1
-    expect run_command("--minutes 29") == no_way_found(29, 30)
+    expect Set.of(List.filled_by(3, _ => run_game("--minutes 50").stdout)).size > 1
+    expect run_game("--minutes 29") == no_way_found(29, 30)
   })
 }
 
 test "a diary keeps the chosen bus, and the spring's is timed as ever" with scenarios {
   again = each("", "--seed 68 --minutes 44")
-  words = two_facts.words().list()
   with_game(() => {
-    first = with_diary("--seed 68 --minutes 44", words[..4].join(" "))
+    first = with_diary("--seed 68 --minutes 44", two_facts[..4])
     expect first.contains("Bus in 43 min. He's on: PARROT") and first.contains("Bus in 39 min.")
 
-    second = with_diary(again, words[4..43].join(" "))
+    second = with_diary(again, two_facts[4..43])
     expect second.contains("Bus in 39 min. He's on: HELMET, 1 of 4 told")
     expect second.contains("as far as this:\n\n    The diving HELMET is Board issue")
     expect second.count("\n> ") == 39 and second.ends_with("TO BE CONTINUED\n")
 
-    spring = with_diary(again, "mm")
+    spring = with_diary(again, ["mm"])
     expect spring.contains("You hide in the spare room until spring.")
     expect spring.contains("as far as this:\n\n    Old EZRA was keeper before me")
     expect spring.contains("Bus in 26 min. He's on: EZRA, 1 of 4 told")
-    expect with_diary(again, "").contains("Bus in 25 min. He's on: CHAPEL, 3 of 4 told")
+    expect with_diary(again).contains("Bus in 25 min. He's on: CHAPEL, 3 of 4 told")
   })
 }
 
@@ -938,17 +959,17 @@ test "another first bus than the diary's is refused, in any season" with scenari
   (begun, how) = each(("--minutes 49", "with --minutes 49"), ("", "without --minutes"))
   with_game(() => {
     // These leave the visit under way, at a missed bus, in the spring, and won.
-    for words in ["", two_facts, "mm", "wait cyril crank mm mm mm wait"] {
-      _ = with_diary("--seed 68 {begun}", words)
+    for lines in [List<Text>(), two_facts, ["mm"], word_by_word("wait cyril crank mm mm mm wait")] {
+      _ = with_diary("--seed 68 {begun}", lines)
       kept = read_file("dam.diary")
       for minutes in [1, if begun.is_empty() { 49 } else { 48 }, 90] {
-        expect run_command("--diary dam.diary --minutes {minutes}", input: "mm\n")
+        expect run_game("--diary dam.diary --minutes {minutes}", ["mm"])
           == refusal("dam.diary", "was begun {how}, not with {minutes}")
         expect read_file("dam.diary") == kept
       }
     }
 
-    expect with_diary(begun, "").ends_with("nineteen turns\n\nTHE END\n")
+    expect with_diary(begun).ends_with("nineteen turns\n\nTHE END\n")
   })
 }
 
@@ -956,7 +977,7 @@ test "a diary from before --minutes goes on with the usual bus" with scenarios {
   entries = `"murmur",{"subject":20},{"subject":8},{"subject":4},"stray"`
   with_game(() => {
     write_file("dam.diary", "\{\"keeper\":7,\"entries\":[{entries}]}")
-    text = with_diary("", "wait")
+    text = with_diary("", ["wait"])
     expect text.contains("as far as this:\n\n    —how I was keeping. Well, I told him.")
     expect text.contains("Bus in 57 min. He's on: PRUITT, 2 of 4 told")
     expect text.contains("Bus in 56 min. He's on: CREAMERY, 4 of 4 told")
@@ -968,15 +989,15 @@ test "a diary from before --minutes goes on with the usual bus" with scenarios {
 test "of two runs that begin a diary at once with different buses, one is refused" with scenarios {
   with_game(() => {
     runs = simulate(only: [], () => {
-      tasks.map_index(2, at => run_command("--seed 7 --diary dam.diary --minutes {100 + at}"))
+      tasks.map_index(2, at => run_game("--seed 7 --diary dam.diary --minutes {100 + at}"))
     })
 
     kept = runs.find_where(run => run.exit_code == 0) else panic("one of them gets the diary")
     expect runs[1 - kept].exit_code == 1 and runs[1 - kept].stdout == ""
-    expect with_diary("", "").contains("Bus in {99 + kept} min.")
+    expect with_diary().contains("Bus in {99 + kept} min.")
   })
 }
 
 test "--help tells of --minutes" with scenarios {
-  with_game(() => { expect run_command("--help").stdout.contains("--minutes N") })
+  with_game(() => { expect run_game("--help").stdout.contains("--minutes N") })
 }

@@ -1,6 +1,7 @@
 // Lays out all that the player reads. Each function returns whole lines.
 import unicode
 import unicode/wrapping
+import ./input
 import ./talk { Move, Talk, bursting_point }
 import ./visit { Exchange, Visit }
 import ./voice
@@ -179,16 +180,7 @@ pub fn walking_out() -> Text {
 pub fn stepping_out() -> Text { paragraph("You step out for some air. He holds his breath.") }
 
 // Stands in for the player's typing, in a transcript.
-pub fn echo(talk: Talk, move: Move) -> Text {
-  word = match move {
-    :murmur => "mm"
-    :interruption => "wait"
-    :subject(tale) => talk.life.tales[tale].word
-    :stray(stray) => stray
-  }
-
-  "> {unicode.lower(word)}\n"
-}
+pub fn echo(talk: Talk, move: Move) -> Text { "> {input.line_for(move, talk.life)}\n" }
 
 fn position(visit: Visit) -> Text {
   tale = visit.talk.life.tales[visit.talk.current]
