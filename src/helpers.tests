@@ -1,6 +1,8 @@
+import ./guide
 import ./life { Life, Passage, Tale }
 import ./stock { Fact }
-import ./talk { Move }
+import ./talk { Move, Talk }
+import ./visit { Visit }
 
 pub const goose = 0
 pub const mabel = 1
@@ -39,7 +41,7 @@ pub fn small_life() -> Life {
 // A generated move. Few of a life's words are open at once, so `open_word` picks among those.
 pub type Play = murmur | interruption | stray | any_word(u8) | open_word(u8)
 
-pub fn move_for(play: Play, state: talk.Talk) -> Move {
+pub fn move_for(play: Play, state: Talk) -> Move {
   match play {
     :murmur => :murmur
     :interruption => :interruption
@@ -50,6 +52,34 @@ pub fn move_for(play: Play, state: talk.Talk) -> Move {
       if open.is_empty() { :murmur } else { :subject(open[Int(n) % open.size]) }
     }
   }
+}
+
+// These plays, and then listed words until the visit is over.
+pub fn random_moves(seed: Int, plays: [Play]) -> List<Move> {
+  var state = Visit.new(life.generate(seed))
+  _ = state.play(:murmur)
+  var moves = List<Move>()
+  while not state.is_over() {
+    move = move_for(plays.get(moves.size) else :open_word(u8.wrap(moves.size)), state.talk)
+    _ = state.play(move)
+    moves.push(move)
+  }
+
+  moves
+}
+
+// Random moves seldom win, so here the guide plays, apart from a detour that starts at this turn.
+pub fn guided_moves(seed: Int, start: Int, detour: [Play]) -> List<Move> {
+  var state = Talk.new(life.generate(seed))
+  _ = state.hear(:murmur)
+  var moves = List<Move>()
+  while guide.next_move(state) is some(best) {
+    move = detour.get(moves.size - start).map(play => move_for(play, state)) else best
+    _ = state.hear(move)
+    moves.push(move)
+  }
+
+  moves
 }
 
 // Here the quarry holds a fact, and waits for Mabel.
