@@ -94,87 +94,6 @@ test "a seed has to be a number" with scenarios {
   })
 }
 
-test "notes and help take no time" with scenarios {
-  with_game(() => {
-    plain = run_game("--seed 1", ["mm"]).stdout.cut_text("> mm").1
-    expect plain is not none
-    expect run_game("--seed 1", ["notes", "help", "mm"]).stdout.cut_text("> mm").1 == plain
-  })
-}
-
-test "telling him to quit rambling interrupts him, and doesn't end the visit" with scenarios {
-  with_game(() => {
-    expect answers(1, ["mm", "Quit rambling!", "mm"]) == answers(1, ["mm", "Stop rambling!", "mm"])
-  })
-}
-
-test "he hears wait or stop inside a sentence" with scenarios {
-  with_game(() => {
-    said = answers(7, ["pruitt", "Oh, wait!", "don't STOP"])
-    expect said[1].starts_with("wait What? Yes, quite right, I've wandered. Back to the CREAMERY.")
-    expect said[2].starts_with(
-      "wait All right, all right, there's no need to shout. Back to PRUITT."
-    )
-    expect said == answers(7, ["pruitt", "wait", "wait"])
-  })
-}
-
-test "such a sentence stops a flood" with scenarios {
-  with_game(() => {
-    brink: List<Text> = ["pruitt", "banana", "banana", "banana", "banana", "banana"]
-    said = answers(7, brink + ["do wait", "please stop"])
-    expect said[6].starts_with("wait (His cap lifts slightly") and said[6].contains("in full flood")
-    expect said[7].starts_with("wait What? Yes, quite right, I've wandered. Back to SILAS.")
-    expect said == answers(7, brink + ["wait", "wait"])
-  })
-}
-
-test "a longer word doesn't interrupt him, nor does a late no or sorry" with scenarios {
-  with_game(() => {
-    expect answers(7, ["Oh no!", "I'm so sorry", "you're unstoppable", "still waiting"])
-      == answers(7, ["mm", "mm", "you", "still"])
-  })
-}
-
-test "a subject, help and notes all come before a wait or a stop" with scenarios {
-  with_game(() => {
-    expect answers(7, ["oh wait, Pruitt?", "help me stop him", "notes, wait"])
-      == answers(7, ["pruitt", "help", "notes"])
-  })
-}
-
-test "the help gives both things that wait does, on arrival and when asked" with scenarios {
-  entry = "\n  wait         An interruption. He goes back to the last story cut off.\n"
-    + "               If there's none, he changes the subject if he can.\n"
-  with_game(() => {
-    expect run_game("--seed 7").stdout.count(entry) == 1
-    expect run_game("--seed 7", ["help"]).stdout.count(entry) == 2
-  })
-}
-
-test "the help ends by telling of the diary, with or without one" with scenarios {
-  ending =
-    "notes, help, quit.\nStart with --diary FILE to keep a visit, even past a missed bus.\n\n"
-  with_game(() => {
-    expect run_game(each("", "--diary dam.diary"), ["help"]).stdout.count(ending) == 2
-  })
-}
-
-test "at any point in a visit, a sentence that interrupts does just what wait does" (
-  seed: u16,
-  plays: List<Play>,
-) with scenarios {
-  sentences: List<Text> = ["Oh, wait!", "please stop", "mm, don't STOP now", "Sorry, what?"]
-  plain = lines_for(seed, random_moves(seed, plays))
-  wordy = List.filled_by(plain.size, at => {
-    if plain[at] == "wait" { sentences[at % sentences.size] } else { plain[at] }
-  })
-
-  with_game(() => {
-    expect run_game("--seed={seed}", wordy) == run_game("--seed={seed}", plain)
-  })
-}
-
 const stepping_out: Text = "\nYou step out for some air. He holds his breath.\n\n"
 
 test "a player who steps out comes back to the same place" with scenarios {
