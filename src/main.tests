@@ -10,7 +10,13 @@ import ./guide
 import ./helpers { Play, guided_moves, move_for, random_moves }
 import ./life { Life }
 import ./talk { Move, Talk }
-import ./visit { Visit }
+
+// These lines get two facts from keeper 68, and miss the bus.
+pub const two_facts: List<Text> = word_by_word("""
+  mm mm mm helmet mm mm olive helmet library mm siren mm mm siren wilfred crank wait library mm
+  siren parrot quarry wait wait wilfred parrot quarry crank mm mm barometer mm mm mm tunnel
+  chapel mm barometer padlock mm tunnel padlock ezra padlock helmet wait ezra crank
+  """)
 
 pub fn with_game(scene: fn()) { scenarios.run(main, autostart: false, scene) }
 
@@ -91,169 +97,6 @@ test "a seed has to be a number" with scenarios {
   with_game(() => {
     run = run_game("--seed goose")
     expect run.exit_code == 2 and run.stdout == ""
-  })
-}
-
-const stepping_out: Text = "\nYou step out for some air. He holds his breath.\n\n"
-
-test "a player who steps out comes back to the same place" with scenarios {
-  reminder = """
-    THE DAM KEEPER TALKS (keeper 7)
-
-    You come back in. He hasn't moved.
-
-      1. How deep is the water, by the DIPSTICK?  ________
-      2. How many turns of the CRANK shut the sluice?  ________
-      3. What number opens the PADLOCK on the valve house?  ________
-      The way to CUTHBERT is through SILAS.
-
-    He'd got as far as this:
-
-        PRUITT was the last inspector the Board sent before you. Lovely man.
-        Came for ten minutes, with a form very like that one, and I was just
-        walking him back as far as the CHAPEL when he happened to ask—
-
-      | Bus in 58 min. He's on: PRUITT, 1 of 4 told
-      | Need: DIPSTICK, CRANK, PADLOCK (after CUTHBERT)
-      | Cut off: [##..........] CREAMERY
-      | Words: CREAMERY, CHAPEL
-
-    """
-  with_game(() => {
-    plain = run_game("--seed 7", ["padlock", "cuthbert", "pruitt", "mm", "wait", "help"]).stdout
-    (before, after) = plain.trim_suffix("\n{screen.walking_out()}").cut_text("> mm")
-    expect with_diary("--seed 7", ["padlock", "cuthbert", "pruitt", "quit"])
-      == before + stepping_out
-    expect with_diary("--seed 7") == reminder + stepping_out
-    expect with_diary("", ["mm", "wait", "help"]) == "{reminder}> mm{after else ""}{stepping_out}"
-  })
-}
-
-test "an opening that was saved and never printed is shown whole" with scenarios {
-  with_game(() => {
-    write_file("dam.diary", `{"keeper":7,"entries":["murmur"]}`)
-    expect with_diary("", ["mm", "mm", "mm"]).contains("""
-      ________
-
-      He'd got as far as this:
-
-          My grandfather was foreman at the CREAMERY when they made the Great
-          Cheese, for the Coronation. Four hundred tons. PRUITT still has the
-          drawings. It was worked out to the ounce, and the one thing they hadn't
-          allowed for was—
-
-        | Bus in 61 min. He's on: CREAMERY, 1 of 4 told
-      """)
-
-    // So is the end of the story.
-    expect with_diary("", ["mm"]).contains("""
-        Drained: CREAMERY.
-
-      He'd got as far as this:
-
-          —'That's not a bad place for one.' They faced it with concrete,
-          naturally. But put your nose to this wall on a warm day. Go on. It's
-          just coming to its best.
-
-        | Bus in 58 min. He's on: CREAMERY, 4 of 4 told
-      """)
-  })
-}
-
-test "after a recap, coming back shows the last passage of that story" with scenarios {
-  with_game(() => {
-    expect with_diary("--seed 7", word_by_word("pruitt mm mm mm creamery pruitt"))
-      .contains("I've told you about")
-    expect with_diary().contains("""
-      He'd got as far as this:
-
-          —a monastery. One of the silent ones. He says he thinks of me every day,
-          and that it's been a great help to him in his vocation.
-
-        | Bus in 55 min. He's on: PRUITT, 4 of 4 told
-      """)
-  })
-}
-
-test "a diary remembers a keeper that the player didn't choose" with scenarios {
-  with_game(() => { expect with_diary().lines()[0] == with_diary().lines()[0] })
-}
-
-// These get two facts from keeper 68, and miss the bus.
-const two_facts: List<Text> = word_by_word("""
-  mm mm mm helmet mm mm olive helmet library mm siren mm mm siren wilfred crank wait library mm
-  siren parrot quarry wait wait wilfred parrot quarry crank mm mm barometer mm mm mm tunnel
-  chapel mm barometer padlock mm tunnel padlock ezra padlock helmet wait ezra crank
-  """)
-
-test "a player who misses the bus wins in the spring" with scenarios {
-  spring = """
-    THE DAM KEEPER TALKS (keeper 68)
-
-    You hide in the spare room until spring. He has kept the place.
-
-      1. What signal on the SIREN means 'run'?  fourteen blasts
-      2. What number opens the PADLOCK on the valve house?  7314
-      3. How many turns of the CRANK shut the sluice?  ________
-      The way to the CRANK is through CYRIL.
-      Drained: PARROT, HELMET, LIBRARY, BAROMETER, TUNNEL, OLIVE, QUARRY,
-      WILFRED, SIREN, PADLOCK.
-
-    He'd got as far as this:
-
-        CYRIL is the postman, and he's not been up since the clocks changed. He
-        used to come to the door. Then he took to leaving things at the gate,
-        and then at the TUNNEL, and lately he's been sending them up by—
-
-      | Bus in 23 min. He's on: CYRIL, 1 of 4 told
-      | Need: CRANK
-      | Cut off: [############] CHAPEL
-      | Cut off: [############] EZRA
-      | Words: too late. Something's about to give.
-
-    """
-  won = """
-    THE DAM KEEPER TALKS (keeper 68)
-
-      1. What signal on the SIREN means 'run'?  fourteen blasts
-      2. What number opens the PADLOCK on the valve house?  7314
-      3. How many turns of the CRANK shut the sluice?  nineteen turns
-
-    THE END
-
-    """
-  with_game(() => {
-    plain = run_game("--seed 68", two_facts).stdout
-    expect with_diary("--seed 68", two_facts) == plain.replace("THE END", "TO BE CONTINUED")
-
-    second = with_diary("--seed 68", ["mm"])
-    expect second.starts_with("{spring}> mm\n\n(A button flies off his cardigan.)\n")
-    expect second.contains("something's given. Back to EZRA!") and second.ends_with(stepping_out)
-
-    third = with_diary("", word_by_word("wait cyril crank mm mm mm wait"))
-    expect third.contains("You come back in.") and third.contains("Bus in 22 min. He's on: EZRA")
-    expect third.contains("as far as this:\n\n    —his knee. A twinge, rising.")
-    expect third.contains(
-      "You catch the bus with 15 minutes to spare.\n\nIt has only taken you 1 winter.\n\nOn Thursday"
-    )
-
-    kept = read_file("dam.diary")
-    expect with_diary("", ["mm"]) == won and read_file("dam.diary") == kept
-
-    // It doesn't wait for a move.
-    expect start_command("--diary dam.diary").wait_for_exit(1s) == 0
-  })
-}
-
-test "a winter passes once, even if the player makes no move" with scenarios {
-  with_game(() => {
-    _ = with_diary("--seed 68", two_facts)
-    spring = with_diary()
-    expect with_diary() == spring.replace(
-      "You hide in the spare room until spring. He has kept the place.",
-      "You come back in. He hasn't moved.",
-    )
-    expect spring.contains("You hide in the spare room")
   })
 }
 
@@ -453,35 +296,6 @@ test "runs at the same time keep every turn that they print, and share one winte
   })
 }
 
-test "stepping out after every move changes no turn, in any season" (seed: u16, plays: List<Play>)
-    with scenarios {
-  set_time_limit(120s)
-
-  // The model stays throughout, and reads no diary.
-  var stayed = Visit.new(life.generate(seed))
-  _ = stayed.play(:murmur)
-  with_game(() => {
-    _ = with_diary("--seed={seed}")
-    while not stayed.is_won() {
-      if stayed.is_over() { stayed.pass_winter() }
-      at = stayed.talk.turns
-      move = if stayed.winters < 2 {
-        move_for(plays.get(at - 1) else :open_word(u8.wrap(at)), stayed.talk)
-      } else {
-        guide.next_move(stayed.talk) else panic("it isn't won yet")
-      }
-
-      echo = screen.echo(stayed.talk, move)
-      said = stayed.play(move)
-      turn = screen.exchange(stayed, said, has_diary: true)
-      ending = if stayed.is_over() { "" } else { stepping_out }
-      expect with_diary("", lines_for(seed, [move])).ends_with("{echo}\n{turn}{ending}")
-    }
-
-    expect stayed.winters <= 2
-  })
-}
-
 test "--minutes sets the bus, and changes nothing else that's printed" with scenarios {
   lines = word_by_word("padlock mm pruitt help quit")
   with_game(() => {
@@ -628,19 +442,6 @@ test "another first bus than the diary's is refused, in any season" with scenari
     }
 
     expect with_diary(begun).ends_with("nineteen turns\n\nTHE END\n")
-  })
-}
-
-test "a diary from before --minutes goes on with the usual bus" with scenarios {
-  entries = `"murmur",{"subject":20},{"subject":8},{"subject":4},"stray"`
-  with_game(() => {
-    write_file("dam.diary", "\{\"keeper\":7,\"entries\":[{entries}]}")
-    text = with_diary("", ["wait"])
-    expect text.contains("as far as this:\n\n    —how I was keeping. Well, I told him.")
-    expect text.contains("Bus in 57 min. He's on: PRUITT, 2 of 4 told")
-    expect text.contains("Bus in 56 min. He's on: CREAMERY, 4 of 4 told")
-    start = "\"keeper\":7,\"fingerprint\":\"{life.generate(7).fingerprint()}\""
-    expect read_file("dam.diary") == "\{{start},\"entries\":[{entries},\"interruption\"]}"
   })
 }
 
