@@ -36,7 +36,7 @@ test "a diary of this version can always be read, and so can one without a finge
   expect is_same(decode(older), diary)
 }
 
-test "so can one with a chosen bus" {
+test "a diary with a chosen bus can always be read, with or without a fingerprint" {
   older = `{"keeper":7,"first_bus":120,"entries":["murmur",{"subject":2}]}`
   written = with_fingerprint(older)
   diary = after(7, [:subject(2)], first_bus: 120)
@@ -78,7 +78,7 @@ test "a diary that's cut short anywhere is refused" {
   for size in 0..whole.size { expect decode(whole[..size]) is none }
 }
 
-test "so is some other file" {
+test "a file that isn't a diary is refused" {
   other = each("eggs\n", `{}`, `{"keeper":7}`, `{"keeper":7,"entries":["murmur"],"minutes":999}`)
   expect decode(other) is none
 }
@@ -102,7 +102,7 @@ test "a winter comes once, just after a missed bus, and no move comes before it"
   expect reread(7, missed[1..] + [Entry.winter]) is none
 }
 
-test "nothing comes after a win" {
+test "a diary can't have anything after a win" {
   won = after(7, guide.winning_moves(after(7, []).visit.talk))
   expect won.visit.is_won() and is_same(reread(7, won.entries), won)
   expect reread(7, won.entries + [each(Entry.murmur, :subject(0), :winter)]) is none

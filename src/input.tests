@@ -16,7 +16,7 @@ test "he catches the first subject in a sentence" {
   expect meaning("Mabel's") == :say(:subject(mabel))
 }
 
-test "any other word is a stray, with nothing in it but letters and digits" {
+test "a word that he doesn't know is a stray, with nothing in it but letters and digits" {
   expect meaning("café au lait") == :say(:stray("CAFÉ"))
   expect meaning("\u{1b}[2J") == :say(:stray("2J"))
 }

@@ -217,7 +217,7 @@ test "coming back shows the notes, where he had got to and the status" {
     """
 }
 
-test "it shows the end of a story that's finished" {
+test "coming back shows the end of a story that's finished" {
   expect coming_back(played([:murmur, :murmur, :murmur]).0, 3).contains(
     "  Drained: GOOSE.\n\nHe'd got as far as this:\n\n    —goose part four.\n\n  | Bus in"
   )
