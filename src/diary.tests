@@ -1,5 +1,5 @@
 import ./guide
-import ./helpers { Play, move_for }
+import ./helpers { Play, drawn_move }
 
 // His opening, and then these moves.
 fn after(seed: Int, moves: [Move], first_bus: Minutes? = none) -> Diary {
@@ -61,12 +61,12 @@ test "a diary reads back as the visit that wrote it" (
 ) {
   guided = Diary.new(seed).visit.minutes - 15
   var diary = after(seed, [], spare.map(more => Minutes.of(guided + more) else panic("too late")))
-  for at in 0..Int(turns) {
+  for _ in 0..Int(turns) {
     if diary.visit.is_won() { break }
     if diary.visit.is_over() {
       diary.pass_winter()
     } else {
-      _ = diary.play(move_for(plays.get(at) else :open_word(u8(at)), diary.visit.talk))
+      _ = diary.play(drawn_move(plays, diary.visit.talk))
     }
   }
 

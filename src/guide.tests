@@ -1,4 +1,4 @@
-import ./helpers { Play, move_for }
+import ./helpers { Play, drawn_move }
 import ./life
 import ./visit { Visit }
 
@@ -64,10 +64,7 @@ test "the guide wins from wherever a player has left him" (
   turns: u8,
 ) {
   var state = Talk.new(life.generate(seed))
-  _ = state.hear(:murmur)
-  for at in 0..Int(turns) {
-    _ = state.hear(move_for(plays.get(at) else :open_word(u8(at)), state))
-  }
+  for _ in 0..=Int(turns) { _ = state.hear(drawn_move(plays, state)) }
 
   moves = winning_moves(state)
   for move in moves { _ = state.hear(move) }

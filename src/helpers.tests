@@ -54,13 +54,22 @@ pub fn move_for(play: Play, state: Talk) -> Move {
   }
 }
 
-// These plays, and then listed words until the visit is over.
-pub fn random_moves(seed: Int, plays: [Play]) -> List<Move> {
+// The drawn player's next move. The game plays the opening. The player then makes the plays, one in
+// each turn, and goes on with listed words when they run out. `after_turn` is for a player who
+// takes over later than that.
+pub fn drawn_move(plays: [Play], state: Talk, after_turn: Int = 1) -> Move {
+  if state.turns == 0 { return :murmur }
+  at = state.turns - after_turn
+  move_for(plays.get(at) else :open_word(u8.wrap(at)), state)
+}
+
+// All of the drawn player's moves, until the visit is over.
+pub fn drawn_moves(seed: Int, plays: [Play]) -> List<Move> {
   var state = Visit.new(life.generate(seed))
   _ = state.play(:murmur)
   var moves = List<Move>()
   while not state.is_over() {
-    move = move_for(plays.get(moves.size) else :open_word(u8.wrap(moves.size)), state.talk)
+    move = drawn_move(plays, state.talk)
     _ = state.play(move)
     moves.push(move)
   }
@@ -68,7 +77,7 @@ pub fn random_moves(seed: Int, plays: [Play]) -> List<Move> {
   moves
 }
 
-// Random moves seldom win, so here the guide plays, apart from a detour that starts at this turn.
+// Drawn moves seldom win, so here the guide plays, apart from a detour that starts at this turn.
 pub fn guided_moves(seed: Int, start: Int, detour: [Play]) -> List<Move> {
   var state = Talk.new(life.generate(seed))
   _ = state.hear(:murmur)

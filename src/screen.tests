@@ -1,5 +1,5 @@
 import ./guide
-import ./helpers { Play, goose, mabel, move_for, quarry, small_life, tuba }
+import ./helpers { Play, drawn_move, goose, mabel, quarry, small_life, tuba }
 import ./life { Life }
 import ./stock { Fact }
 
@@ -36,10 +36,8 @@ test "a word is listed just when it will steer him, and each gauge shows its pre
   plays: List<Play>,
 ) {
   var state = Visit.new(life.generate(seed))
-  for at in 0..30 {
-    said = state.play(
-      if at == 0 { :murmur } else { move_for(plays.get(at) else :open_word(u8(at)), state.talk) }
-    )
+  for _ in 0..30 {
+    said = state.play(drawn_move(plays, state.talk))
     if state.is_over() { return }
     text = exchange(state, said)
     listed = (text.cut_text("| Words: ").1 else "").words().map(word => word.trim_suffix(","))
@@ -81,8 +79,8 @@ test "interrupted, he either changes story or first says that he's pressing on" 
 ) {
   var state = Visit.new(life.generate(seed))
   _ = state.play(:murmur)
-  for at in 0..30 {
-    move = move_for(plays.get(at) else :open_word(u8(at)), state.talk)
+  for _ in 0..30 {
+    move = drawn_move(plays, state.talk)
     for tried in [move, Move.interruption] {
       var next = copy state
       said = next.play(tried)
@@ -101,8 +99,8 @@ test "interrupted, he either changes story or first says that he's pressing on" 
 test "the help warns of every way that a story gets cut off" (seed: Int, plays: List<Play>) {
   var state = Talk.new(life.generate(seed))
   _ = state.hear(:murmur)
-  for at in 0..30 {
-    move = move_for(plays.get(at) else :open_word(u8(at)), state)
+  for _ in 0..30 {
+    move = drawn_move(plays, state)
     had_cut_off = not state.tales_where(tale => state.is_cut_off(tale)).is_empty()
     turn = state.hear(move)
     if not state.is_cut_off(turn.from) { continue }
@@ -229,10 +227,8 @@ test "coming back shows his latest passage as its turn had it, and no other" (
 ) {
   var state = Visit.new(life.generate(seed))
   var latest = Map<Int, Text>()  // for each tale, as he said it
-  for at in 0..100 {
-    said = state.play(
-      if at == 0 { :murmur } else { move_for(plays.get(at) else :open_word(u8(at)), state.talk) }
-    )
+  for _ in 0..100 {
+    said = state.play(drawn_move(plays, state.talk))
     if state.is_won() { return }
     speech = voice.speak(state.talk, said.move, said.turn)
     if said.turn.bridge is not :recap { latest[said.turn.tale] = speech[speech.size - 1] }

@@ -1,4 +1,6 @@
-import ./helpers { Play, goose, life_with_fact, mabel, move_for, quarry, small_life, tuba }
+import ./helpers {
+  Play, drawn_move, goose, life_with_fact, mabel, move_for, quarry, small_life, tuba,
+}
 
 // He starts on the goose, and has told one passage of it before these moves.
 fn after(moves: [Move]) -> Talk {
@@ -91,8 +93,8 @@ test "only an interruption stops a flood, and a flood ends with its tale" {
 
 test "no tale is left cut off for long, however the player fights" (seed: Int, plays: List<Play>) {
   var talk = Talk.new(life.generate(seed))
-  for at in 0..80 {
-    _ = talk.hear(move_for(plays.get(at) else :open_word(u8(at)), talk))
+  for _ in 0..80 {
+    _ = talk.hear(drawn_move(plays, talk))
     for tale, channel in talk.channels {
       if talk.is_cut_off(tale) { expect talk.turns - channel.last_turn <= 2 * bursting_point }
     }
@@ -118,8 +120,8 @@ test "he won't start a fact's tale until the one in its way is finished" {
 // He can only be stopped if he has somewhere else to go, which depends on how the stock is written.
 test "an interruption stops any flood, wherever the tale broke off" (seed: Int, plays: List<Play>) {
   var talk = Talk.new(life.generate(seed))
-  for at in 0..80 {
-    _ = talk.hear(move_for(plays.get(at) else :open_word(u8(at)), talk))
+  for _ in 0..80 {
+    _ = talk.hear(drawn_move(plays, talk))
     if talk.is_flooding and talk.bursting() is none {
       var stopped = copy talk
       expect stopped.hear(:interruption).tale != talk.current and not stopped.is_flooding

@@ -1,5 +1,5 @@
 import sim
-import ./helpers { Play, goose, life_with_fact, move_for }
+import ./helpers { Play, drawn_move, goose, life_with_fact }
 import ./screen
 
 // What's printed for the last turn, if the guide plays and the bus leaves this much later than it
@@ -49,12 +49,7 @@ test "nothing that's printed depends on an answer until its tale is told to the 
   lead = guided.size - Sim.below(guided.size)
   while not real.is_over() {
     at = real.talk.turns
-    move = if at < lead {
-      guided[at]
-    } else {
-      move_for(plays.get(at - lead) else :open_word(u8(at)), real.talk)
-    }
-
+    move = if at < lead { guided[at] } else { drawn_move(plays, real.talk, after_turn: lead) }
     said = real.play(move)
     other_said = other.play(move)
     is_same = screen.exchange(real, said) == screen.exchange(other, other_said)
@@ -83,11 +78,7 @@ test "a winter changes only the gauges and the bus, and each spring can be won" 
   var state = Visit.new(life.generate(seed))
   _ = state.play(:murmur)
   for winters in 1..=3 {
-    while not state.is_over() {
-      at = state.talk.turns
-      _ = state.play(move_for(plays.get(at - 1) else :open_word(u8.wrap(at)), state.talk))
-    }
-
+    while not state.is_over() { _ = state.play(drawn_move(plays, state.talk)) }
     if state.is_won() { return }
     autumn = copy state
     state.pass_winter()
@@ -128,9 +119,7 @@ test "a chosen bus changes nothing that he says, and only the first bus" (
   // This one has no bus, so it can keep up with a late one.
   usual.minutes = Int.max_value()
   while not chosen.is_over() {
-    at = chosen.talk.turns
-    play = if at == 0 { Play.murmur } else { plays.get(at - 1) else :open_word(u8.wrap(at)) }
-    move = move_for(play, chosen.talk)
+    move = drawn_move(plays, chosen.talk)
     expect chosen.play(move) == usual.play(move) and screen.notes(chosen) == screen.notes(usual)
   }
 

@@ -1,4 +1,4 @@
-import ./helpers { Play, goose, mabel, move_for, small_life }
+import ./helpers { Play, drawn_move, goose, mabel, move_for, small_life }
 import ./visit { Visit }
 
 // What he says to the last of these moves. He has told one passage of the goose before them.
@@ -100,10 +100,8 @@ fn is_true(hint: Str, speech: Str, asked: Int, state: Talk) -> Bool {
 
 test "every hint is true as he words it" (seed: Int, plays: List<Play>) {
   var state = Visit.new(life.generate(seed))
-  for at in 0..30 {
-    _ = state.play(
-      if at == 0 { :murmur } else { move_for(plays.get(at) else :open_word(u8(at)), state.talk) }
-    )
+  for _ in 0..30 {
+    _ = state.play(drawn_move(plays, state.talk))
     for asked in 0..state.talk.channels.size {
       var next = copy state
       said = next.play(:subject(asked))

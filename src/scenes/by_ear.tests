@@ -1,7 +1,7 @@
 // Whole visits, checked as a listener would check them, from nothing but what's printed.
 import server/scenarios
 import /src/guide
-import /src/helpers { Play, guided_moves, random_moves }
+import /src/helpers { Play, drawn_moves, guided_moves }
 import /src/life { Life }
 import /src/main { lines_for, on_one_line, printed, with_game }
 import /src/talk { Move, Talk }
@@ -97,12 +97,12 @@ fn check_visit(seed: Int, moves: [Move]) -> Int {
 }
 
 test "what's printed keeps the rules of the spec" (seed: u16, plays: List<Play>) {
-  with_game(() => { _ = check_visit(seed, random_moves(seed, plays)) })
+  with_game(() => { _ = check_visit(seed, drawn_moves(seed, plays)) })
 }
 
 test "a visit of more than a hundred turns keeps the rules of the spec" {
   seed = each(11051, 34452)
-  moves = random_moves(seed, [])
+  moves = drawn_moves(seed, [])
   expect moves.size > 100
   with_game(() => { _ = check_visit(seed, moves) })
 }

@@ -1,7 +1,7 @@
 // Stepping out of a visit and taking it up from its diary, in the same season or the next.
 import server/scenarios { read_file, start_command, write_file }
 import /src/guide
-import /src/helpers { Play, move_for }
+import /src/helpers { Play, drawn_move }
 import /src/life
 import /src/main { lines_for, run_game, two_facts, with_diary, with_game, word_by_word }
 import /src/screen
@@ -188,9 +188,8 @@ test "stepping out after every move changes no turn, in any season" (seed: u16, 
     _ = with_diary("--seed={seed}")
     while not stayed.is_won() {
       if stayed.is_over() { stayed.pass_winter() }
-      at = stayed.talk.turns
       move = if stayed.winters < 2 {
-        move_for(plays.get(at - 1) else :open_word(u8.wrap(at)), stayed.talk)
+        drawn_move(plays, stayed.talk)
       } else {
         guide.next_move(stayed.talk) else panic("it isn't won yet")
       }

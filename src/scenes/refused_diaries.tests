@@ -1,7 +1,7 @@
 // The diaries that the game won't take up, and leaves alone.
 import server/scenarios { CommandResult, read_file, write_file }
 import /src/guide
-import /src/helpers { Play, guided_moves, random_moves }
+import /src/helpers { Play, drawn_moves, guided_moves }
 import /src/life
 import /src/main { lines_for, run_game, two_facts, with_diary, with_game, word_by_word }
 import /src/talk { Talk }
@@ -87,7 +87,7 @@ test "however far a visit has got, its diary opens only on the life that it was 
   set_time_limit(120s)
 
   if other == seed { return }
-  moves = if is_guided { guided_moves(seed, 0, []) } else { random_moves(seed, plays) }
+  moves = if is_guided { guided_moves(seed, 0, []) } else { drawn_moves(seed, plays) }
   start = Talk.new(life.generate(seed))
 
   // This bus is too soon for many other keepers, and their moves seldom fit either.

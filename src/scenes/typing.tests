@@ -1,6 +1,6 @@
 // What he makes of a whole sentence, and the lines that aren't said to him.
 import server/scenarios
-import /src/helpers { Play, random_moves }
+import /src/helpers { Play, drawn_moves }
 import /src/main { answers, lines_for, run_game, with_game }
 
 with scenarios
@@ -31,7 +31,7 @@ test "at any point in a visit, a sentence that interrupts does just what wait do
   plays: List<Play>,
 ) {
   sentences: List<Text> = ["Oh, wait!", "please stop", "mm, don't STOP now", "Sorry, what?"]
-  plain = lines_for(seed, random_moves(seed, plays))
+  plain = lines_for(seed, drawn_moves(seed, plays))
   wordy = List.filled_by(plain.size, at => {
     if plain[at] == "wait" { sentences[at % sentences.size] } else { plain[at] }
   })
