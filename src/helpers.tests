@@ -38,6 +38,28 @@ pub fn small_life() -> Life {
   }
 }
 
+// The small life, in which this tale holds the only fact, and waits for Mabel.
+fn life_with_fact(tale: Int, fact: Fact) -> Life {
+  var small = small_life()
+  small.tales[tale].fact = fact
+  small.tales[tale].waits_for = [mabel]
+  small
+}
+
+// The goose names the quarry, so this fact is close at hand.
+pub fn quarry_life() -> Life {
+  life_with_fact(quarry, Fact { question: "How deep is the QUARRY?", answer: "very" })
+}
+
+// Only the quarry names the tuba, so this fact has to be looked for.
+pub fn tuba_life() -> Life {
+  life_with_fact(tuba, Fact { question: "What key is the TUBA in?", answer: "B flat" })
+}
+
+// After his opening, these moves fill the goose's gauge, and in the small life they leave him two
+// passages into the quarry.
+pub fn to_the_brink() -> List<Move> { [Move.subject(mabel)] + List.filled(5, Move.stray("X")) }
+
 // A generated move. Few of a life's words are open at once, so `open_word` picks among those.
 pub type Play = murmur | interruption | stray | any_word(u8) | open_word(u8)
 
@@ -89,12 +111,4 @@ pub fn guided_moves(seed: Int, start: Int, detour: [Play]) -> List<Move> {
   }
 
   moves
-}
-
-// Here the quarry holds a fact, and waits for Mabel.
-pub fn life_with_fact() -> Life {
-  var small = small_life()
-  small.tales[quarry].fact = Fact { question: "How deep is the QUARRY?", answer: "very" }
-  small.tales[quarry].waits_for = [mabel]
-  small
 }

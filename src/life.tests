@@ -1,4 +1,4 @@
-import ./helpers { life_with_fact }
+import ./helpers { quarry_life }
 
 // The words of two or more capitals, which are the ones that a player will take for subjects.
 fn capital_words(text: Str) -> List<Text> {
@@ -67,7 +67,7 @@ test "there are three facts, and each waits for ordinary tales that it names" (s
 
 // If this changes, every diary that has been saved is refused.
 test "the same life always has the same fingerprint" {
-  expect life_with_fact().fingerprint()
+  expect quarry_life().fingerprint()
     == "5f819b66c3691b2fd9c37f09593b7d21617307310b931ac7d6002a62293a8f0f"
 }
 

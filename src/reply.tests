@@ -1,4 +1,6 @@
-import ./helpers { Play, goose, life_with_fact, mabel, move_for, quarry, small_life, tuba }
+import ./helpers {
+  Play, goose, mabel, move_for, quarry, quarry_life, small_life, to_the_brink, tuba,
+}
 import ./life { Life }
 import ./visit { Visit }
 
@@ -17,12 +19,12 @@ test "a move that works needs no reply" {
 test "he says which tale leads to a subject, or which stands in its way" {
   expect last_reply(small_life(), [:subject(tuba)]) == :comes_into(tuba, quarry)
   expect last_reply(small_life(), [:subject(quarry)]) == :coming_to(quarry)
-  expect last_reply(life_with_fact(), [:subject(quarry)]) == :not_before(quarry, mabel)
+  expect last_reply(quarry_life(), [:subject(quarry)]) == :not_before(quarry, mabel)
 }
 
 test "he has gone past a subject unless he names it again, in a passage or a recap" {
   // The goose names the quarry in its second passage, and the quarry waits for the goose.
-  var small = life_with_fact()
+  var small = quarry_life()
   small.tales[quarry].waits_for = [goose]
   asking: List<Move> = [:murmur, :murmur, :subject(quarry)]
   expect last_reply(small, asking) == :gone_past(quarry)
@@ -42,8 +44,7 @@ test "the subject that he's on, and a word that's no subject, get no hint" {
 }
 
 test "a burst and its flood sweep a word away" {
-  brink = [Move.subject(mabel)] + List.filled(5, Move.stray("X"))
-  expect last_reply(small_life(), brink + List.filled(each(1, 2), Move.subject(tuba)))
+  expect last_reply(small_life(), to_the_brink() + List.filled(each(1, 2), Move.subject(tuba)))
     == :swept_away
 }
 

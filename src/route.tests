@@ -1,4 +1,4 @@
-import ./helpers { Play, goose, life_with_fact, mabel, move_for, quarry, small_life, tuba }
+import ./helpers { Play, goose, mabel, move_for, quarry, quarry_life, small_life, tuba }
 import ./life
 
 test "a route counts the passages that have to be heard" {
@@ -10,7 +10,7 @@ test "a route counts the passages that have to be heard" {
 }
 
 test "no route leads to or through a tale that waits" {
-  var state = Talk.new(life_with_fact())
+  var state = Talk.new(quarry_life())
   _ = state.hear(:murmur)
   expect find(state, each(quarry, tuba)) is none
 }

@@ -1,15 +1,6 @@
 import ./guide
-import ./helpers { Play, drawn_move, goose, mabel, quarry, small_life, tuba }
-import ./life { Life }
-import ./stock { Fact }
-
-// The tuba holds the only fact, and waits for Mabel.
-fn tuba_life() -> Life {
-  var small = small_life()
-  small.tales[tuba].fact = Fact { question: "What key is the TUBA in?", answer: "B flat" }
-  small.tales[tuba].waits_for = [mabel]
-  small
-}
+import ./helpers { Play, drawn_move, goose, mabel, quarry, to_the_brink, tuba, tuba_life }
+import ./life
 
 // The visit, and what's printed for the last of these moves. He has told one passage of the goose
 // before them.
@@ -55,16 +46,14 @@ test "a word is listed just when it will steer him, and each gauge shows its pre
 }
 
 test "no words are offered when he wouldn't hear them" {
-  brink = [Move.subject(mabel)] + List.filled(5, Move.stray("X"))
-  expect shown(brink).contains("[############] GOOSE\n  | Words: too late.")
-  expect shown(brink + [Move.murmur]).contains("Words: no use.")
+  expect shown(to_the_brink()).contains("[############] GOOSE\n  | Words: too late.")
+  expect shown(to_the_brink() + [Move.murmur]).contains("Words: no use.")
 }
 
 test "a burst is shown as one, and an ordinary return isn't" {
-  brink = [Move.subject(mabel)] + List.filled(5, Move.stray("X"))
-  burst = shown(brink + [Move.murmur])
+  burst = shown(to_the_brink() + [Move.murmur])
   expect omens.any(omen => burst.starts_with("({omen})")) and burst.contains("GOOSE!")
-  calm = shown(brink[..5] + [Move.subject(goose)])
+  calm = shown(to_the_brink()[..5] + [Move.subject(goose)])
   expect not omens.any(omen => calm.contains(omen)) and calm.contains("the GOOSE.")
 }
 

@@ -1,5 +1,5 @@
 import ./helpers {
-  Play, drawn_move, goose, life_with_fact, mabel, move_for, quarry, small_life, tuba,
+  Play, drawn_move, goose, mabel, move_for, quarry, quarry_life, small_life, to_the_brink, tuba,
 }
 
 // He starts on the goose, and has told one passage of it before these moves.
@@ -72,9 +72,6 @@ test "pressure rises by one for a murmur, two for a word, and more after a secon
   expect goose_pressure([:subject(goose), :subject(mabel), :murmur]) == 5
 }
 
-// The goose's gauge is full, and he has told two passages of the quarry.
-fn to_the_brink() -> List<Move> { [Move.subject(mabel)] + List.filled(5, Move.stray("X")) }
-
 test "a full tale bursts out, whatever the player says" {
   expect after(to_the_brink()[..5]).bursting() is none
   expect last_turn(to_the_brink() + [each(Move.murmur, :interruption, :subject(tuba))])
@@ -102,7 +99,7 @@ test "no tale is left cut off for long, however the player fights" (seed: Int, p
 }
 
 test "he won't start a fact's tale until the one in its way is finished" {
-  var talk = Talk.new(life_with_fact())
+  var talk = Talk.new(quarry_life())
   _ = talk.hear(:murmur)
   _ = talk.hear(:subject(mabel))
   for _ in 0..3 {

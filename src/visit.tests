@@ -1,5 +1,5 @@
 import sim
-import ./helpers { Play, drawn_move, goose, life_with_fact }
+import ./helpers { Play, drawn_move, goose, quarry_life }
 import ./screen
 
 // What's printed for the last turn, if the guide plays and the bus leaves this much later than it
@@ -61,7 +61,7 @@ test "nothing that's printed depends on an answer until its tale is told to the 
 
 test "he says that he's pressing on even if all that he has left is a recap" {
   // The goose names only the quarry, which waits for Mabel.
-  var small = life_with_fact()
+  var small = quarry_life()
   small.tales[goose].passages[0].names = [goose]
   var state = Visit { talk: Talk.new(small), minutes: 60 }
   for _ in 0..4 { _ = state.play(:murmur) }
