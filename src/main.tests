@@ -95,6 +95,16 @@ test "a seed has to be a number" {
   })
 }
 
-test "--help tells of --minutes" {
-  with_game(() => { expect run_game("--help").stdout.contains("--minutes N") })
+test "--help tells of each option" {
+  with_game(() => {
+    expect printed("--help") == """
+      usage: dam-keeper [options]
+      Steer a lonely dam keeper's monologue with an occasional word.
+        --seed N      visit keeper N, who always has the same life
+        --minutes N   the first bus leaves N minutes after you arrive, if that's time to win (1 to 999)
+        --diary FILE  keep the visit in FILE, or take up the one that's there
+        -h, --help
+
+      """
+  })
 }

@@ -1,6 +1,6 @@
 // Choosing the first bus with --minutes.
 import server/scenarios { CommandResult, read_file }
-import /src/main { run_game, seed_shown, two_facts, with_diary, with_game, word_by_word }
+import /src/main { printed, run_game, seed_shown, two_facts, with_diary, with_game, word_by_word }
 
 with scenarios
 
@@ -33,6 +33,19 @@ test "a chosen bus is caught as the usual one is" {
     run = run_game("--seed 68 --minutes {minutes}", lines)
     expect run.exit_code == 0 and run.stdout.contains("You catch the bus {margin}.")
     expect run.stdout.ends_with((usual else "?").replace("with 15 minutes to spare", margin))
+  })
+}
+
+test "without a diary, missing a chosen bus is the end" {
+  lines = word_by_word("""
+    parrot parrot wait mm mm barometer wardrobe wait parrot mm parrot mm wait mm quarry library wait
+    mabel library library mm mm mm creamery marrow station crank padlock fenwick mm mm mm wait mm
+    """)
+  with_game(() => {
+    text = printed("--seed 68 --minutes 34", lines)
+    expect text.count("\n> ") == 33 and text.contains("Bus in 1 min. He's on: GOOSE")
+    expect text.contains("how I'd done the slug.\n\nFar below, the last bus changes gear")
+    expect text.ends_with("________\n\nTHE END\n")
   })
 }
 

@@ -166,6 +166,34 @@ test "a player who misses the bus wins in the spring" {
   })
 }
 
+test "a diary that an earlier build saved goes on into a second spring, and is saved as it was" {
+  wrapped = """
+    \{"keeper":68,"fingerprint":"a55b42643b06eeac4ff4824a7e4e04c88ce237d7ead23670fbf506df20b488cb",
+    "first_bus":34,"entries":["murmur",\{"subject":16},"murmur",\{"subject":0},"stray",
+    "stray","interruption","stray",\{"subject":9},"murmur",\{"subject":10},\{"subject":9},
+    "stray",\{"subject":10},\{"subject":0},"stray","murmur","stray","interruption",
+    \{"subject":0},\{"subject":10},\{"subject":1},\{"subject":13},"murmur",\{"subject":3},
+    "murmur","stray",\{"subject":2},"murmur","interruption","interruption","murmur",
+    \{"subject":14},"murmur","winter",\{"subject":2},\{"subject":18},\{"subject":7},
+    \{"subject":18},\{"subject":17},\{"subject":18},"murmur","interruption",\{"subject":2},
+    "stray",\{"subject":8},"stray","stray","interruption","murmur",\{"subject":16},
+    \{"subject":9},\{"subject":19},"interruption","murmur",\{"subject":20},\{"subject":17},
+    \{"subject":20},"interruption",\{"subject":12},\{"subject":6},\{"subject":11},
+    \{"subject":12},\{"subject":9},\{"subject":9},\{"subject":19},"stray","interruption"]}
+    """
+  saved = wrapped.replace("\n", "")
+  with_game(() => {
+    write_file("dam.diary", saved)
+    text = with_diary("--minutes 34", ["wait", "mm", "wait", "mm"])
+    expect text.contains("until spring") and text.contains("Bus in 19 min. He's on: CREAMERY")
+    expect text.contains("with 15 minutes to spare.\n\nIt has only taken you 2 winters.\n")
+    expect text.ends_with("after, to check.\n\nTHE END\n")
+
+    added = `,"winter","interruption","murmur","interruption","murmur"]}`
+    expect read_file("dam.diary") == saved.replace("]}", added)
+  })
+}
+
 test "a winter passes once, even if the player makes no move" {
   with_game(() => {
     _ = with_diary("--seed 68", two_facts)

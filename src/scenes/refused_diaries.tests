@@ -76,6 +76,17 @@ test "a diary of twenty murmurs isn't taken up in another life" {
   })
 }
 
+test "a diary's life is checked before its moves, and before --seed" {
+  (keeper, trouble) =
+    each((68, "can't be read as a whole diary"), (69, "the tales have changed since it was saved"))
+  start = "\"keeper\":{keeper},\"fingerprint\":\"{life.generate(68).fingerprint()}\""
+  with_game(() => {
+    write_file("dam.diary", "\{{start},\"entries\":[\"murmur\",\"winter\"]}")
+    expect run_game("--diary dam.diary {each("", "--seed 68")}", ["mm"])
+      == refusal("dam.diary", trouble)
+  })
+}
+
 test "however far a visit has got, its diary opens only on the life that it was saved with" (
   seed: u16,
   other: u16,

@@ -1,7 +1,7 @@
 // What he makes of a whole sentence, and the lines that aren't said to him.
 import server/scenarios
 import /src/helpers { Play, drawn_moves }
-import /src/main { answers, lines_for, run_game, with_game }
+import /src/main { answers, lines_for, run_game, with_diary, with_game }
 
 with scenarios
 
@@ -58,6 +58,20 @@ test "a subject, help and notes all come before a wait or a stop" {
   with_game(() => {
     expect answers(7, ["oh wait, Pruitt?", "help me stop him", "notes, wait"])
       == answers(7, ["pruitt", "help", "notes"])
+  })
+}
+
+test "odd lines are echoed as he understood them, with a diary too" {
+  lines: List<Text> = [
+    "Pruitt's drawings?", "!", "", "?", "Quit rambling!", "ÉCLAIR, anyone?", "form", "non-stop",
+    "Quit.", "mm",
+  ]
+  with_game(() => {
+    text = with_diary("--seed 7", lines)
+    echoes = text.lines().filter_map(line => line.strip_prefix("> "))
+    expect echoes.join(" ") == "pruitt wait mm wait éclair wait"
+    expect text.contains("> éclair\n\nÉclair? Not up here.") and text.count("Each turn takes") == 2
+    expect text.ends_with("STATION, PRUITT\n\nYou step out for some air. He holds his breath.\n\n")
   })
 }
 
