@@ -22,8 +22,10 @@ data SavedDiary {
 
 SavedDiary is Json { is_saved = true }
 
-// The keeper's life isn't the one that the diary was saved with.
-pub data TalesChanged {}
+// Why some text can't be taken up as a diary.
+pub type Flaw =
+  | unreadable     // It isn't a whole diary, of a visit that could have been played.
+  | tales_changed  // The keeper's life isn't the one that it was saved with.
 
 pub type Diary {
   pub readonly seed: Int,
@@ -104,46 +106,59 @@ pub fn Diary.encode(self) -> Text {
   json.encode(SavedDiary { keeper: @seed, fingerprint, first_bus: @first_bus, entries: @entries })
 }
 
-// Returns none unless this is a whole diary, of a visit that could have been played. Fails if
-// it was saved with another life.
-pub fn decode(contents: [u8]) -> Diary? {
-  claim if succeeds and result is some(diary) { diary.visit.talk.turns > 0 }
+pub fn decode(contents: [u8]) -> Diary {
+  claim if succeeds { result.visit.talk.turns > 0 }
+
+  // A visit that could have been played is read as it was saved, unless the tales have changed.
   claim every saved: SavedDiary {
-    if json.spells(contents, saved) and is_playable(saved) and succeeds {
-      result is some(diary)
-        and diary.seed == saved.keeper
-        and diary.first_bus == saved.first_bus
-        and diary.entries == saved.entries
+    if json.spells(contents, saved) and is_playable(saved) {
+      if succeeds { is_read_from(result, saved) } else { fails Flaw.tales_changed }
     }
   }
 
   // It never opens on another life than the one that it names.
   claim every saved: SavedDiary {
-    if json.spells(contents, saved) and succeeds and result is some(diary) {
-      saved.fingerprint is none or saved.fingerprint == diary.visit.talk.life.fingerprint()
+    if json.spells(contents, saved) and succeeds {
+      saved.fingerprint is none or saved.fingerprint == result.visit.talk.life.fingerprint()
     }
   }
 
   // The tales are blamed only if the keeper's life is another.
   claim every saved: SavedDiary {
-    if json.spells(contents, saved) and fails {
+    if json.spells(contents, saved) and fails Flaw.tales_changed {
       saved.fingerprint is some(kept) and kept != life.generate(saved.keeper).fingerprint()
     }
   }
 
-  saved = json.decode_saved<SavedDiary>(contents) catch _ { return none }
-  if saved.entries.is_empty() { return none }
+  saved = parse(contents)
 
-  // This comes first, since the bus and the moves may not fit another life at all.
-  if saved.fingerprint is some(kept) and kept != life.generate(saved.keeper).fingerprint() {
-    fail TalesChanged {}
-  }
+  // This comes before the replay, since the bus and the moves may not fit another life at all.
+  if saved.is_of_another_life() { fail Flaw.tales_changed }
+  replay(saved)
+}
+
+fn parse(contents: [u8]) -> SavedDiary {
+  saved = json.decode_saved<SavedDiary>(contents) catch _ { fail Flaw.unreadable }
+
+  // Even a new diary has his opening.
+  if saved.entries.is_empty() { fail Flaw.unreadable }
+  saved
+}
+
+fn SavedDiary.is_of_another_life(self) -> Bool {
+  @fingerprint is some(kept) and kept != life.generate(@keeper).fingerprint()
+}
+
+// Plays the visit again, and fails at the first thing that the rules wouldn't have allowed.
+fn replay(saved: SavedDiary) -> Diary {
+  claim if succeeds { is_read_from(result, saved) } else { fails Flaw.unreadable }
+  claim if is_playable(saved) { succeeds }
 
   proof if is_playable(saved) {
     start_replays(saved.keeper, saved.first_bus, saved.entries, 0)
   }
 
-  var diary = Diary.new(saved.keeper, saved.first_bus) catch _ { return none }
+  var diary = Diary.new(saved.keeper, saved.first_bus) catch _ { fail Flaw.unreadable }
   for at, entry in saved.entries {
     invariant diary.seed == saved.keeper and diary.entries == saved.entries[..at]
     invariant diary.first_bus == saved.first_bus
@@ -152,7 +167,7 @@ pub fn decode(contents: [u8]) -> Diary? {
       start_replays(saved.keeper, saved.first_bus, saved.entries, at + 1)
     }
 
-    if not can_happen(diary.visit, entry) { return none }
+    if not can_happen(diary.visit, entry) { fail Flaw.unreadable }
     match entry {
       :murmur => _ = diary.play(:murmur)
       :interruption => _ = diary.play(:interruption)
@@ -171,9 +186,8 @@ pub proof fn comes_back_unchanged(diary: Diary) {
   require diary.visit.talk.turns > 0
 
   claim if diary.encode() returns contents {
-    if decode(contents) returns found {
-      found is some(back)
-        and back.seed == diary.seed
+    if decode(contents) returns back {
+      back.seed == diary.seed
         and back.first_bus == diary.first_bus
         and back.entries == diary.entries
         and identical(back.visit, diary.visit)

@@ -8,13 +8,12 @@ fn after(seed: Int, moves: [Move], first_bus: Minutes? = none) -> Diary {
   diary
 }
 
-fn reread(seed: Int, entries: [Entry]) -> Diary? {
+fn reread(seed: Int, entries: [Entry]) -> Diary {
   decode(json.encode(SavedDiary { keeper: seed, entries }))
 }
 
 // A Talk can't be compared whole, since it has a field that's only for proofs.
-fn is_same(found: Diary?, written: Diary) -> Bool {
-  diary = found else return false
+fn is_same(diary: Diary, written: Diary) -> Bool {
   (a, b) = (diary.visit, written.visit)
   (diary.seed, diary.first_bus, diary.entries) == (written.seed, written.first_bus, written.entries)
     and (a.minutes, a.winters, a.obstacles, a.leads) == (b.minutes, b.winters, b.obstacles, b.leads)
@@ -50,7 +49,7 @@ test "a diary can't have a bus that couldn't have been chosen" {
   (minutes, is_read) =
     each(("30", true), ("999", true), ("29", false), ("0", false), ("1000", false), ("40.5", false))
   written = "\{\"keeper\":22717,\"first_bus\":{minutes},\"entries\":[\"murmur\"]}"
-  expect (decode(written) is not none) == is_read
+  if is_read { expect decode(written) succeeds } else { expect decode(written) fails :unreadable }
 }
 
 test "a diary reads back as the visit that wrote it" (
@@ -75,37 +74,40 @@ test "a diary reads back as the visit that wrote it" (
 
 test "a diary that's cut short anywhere is refused" {
   whole = after(7, [:subject(12), :stray("X"), :murmur]).encode()
-  for size in 0..whole.size { expect decode(whole[..size]) is none }
+  for size in 0..whole.size { expect decode(whole[..size]) fails :unreadable }
 }
 
 test "a file that isn't a diary is refused" {
   other = each("eggs\n", `{}`, `{"keeper":7}`, `{"keeper":7,"entries":["murmur"],"minutes":999}`)
-  expect decode(other) is none
+  expect decode(other) fails :unreadable
 }
 
 test "a diary has to begin with his opening" {
-  expect reread(7, []) is none
-  expect reread(7, [each(Entry.interruption, :stray, :subject(0), :winter)]) is none
+  expect reread(7, []) fails :unreadable
+  expect reread(7, [each(Entry.interruption, :stray, :subject(0), :winter)]) fails :unreadable
 }
 
 test "a diary can't name a subject that isn't in his life" {
-  expect reread(7, [:murmur, :subject(each(0, 20))]) is not none
-  expect reread(7, [:murmur, :subject(each(-1, 21))]) is none
+  expect reread(7, [:murmur, :subject(each(0, 20))]) succeeds
+  expect reread(7, [:murmur, :subject(each(-1, 21))]) fails :unreadable
 }
 
 test "a winter comes once, just after a missed bus, and no move comes before it" {
   missed = List.filled(Diary.new(7).visit.minutes, Entry.murmur)
-  expect reread(7, missed) is not none
-  expect reread(7, missed + [Entry.winter, :murmur]) is not none
-  expect reread(7, missed + [each(Entry.murmur, :interruption, :stray, :subject(0))]) is none
-  expect reread(7, missed + [Entry.winter, :winter]) is none
-  expect reread(7, missed[1..] + [Entry.winter]) is none
+  expect reread(7, missed) succeeds
+  expect reread(7, missed + [Entry.winter, :murmur]) succeeds
+  expect reread(
+    7,
+    missed + [each(Entry.murmur, :interruption, :stray, :subject(0))],
+  ) fails :unreadable
+  expect reread(7, missed + [Entry.winter, :winter]) fails :unreadable
+  expect reread(7, missed[1..] + [Entry.winter]) fails :unreadable
 }
 
 test "a diary can't have anything after a win" {
   won = after(7, guide.winning_moves(after(7, []).visit.talk))
   expect won.visit.is_won() and is_same(reread(7, won.entries), won)
-  expect reread(7, won.entries + [each(Entry.murmur, :subject(0), :winter)]) is none
+  expect reread(7, won.entries + [each(Entry.murmur, :subject(0), :winter)]) fails :unreadable
 }
 
 test "a diary doesn't keep a word that the player guessed" {

@@ -1,7 +1,7 @@
 // The file that a diary is kept in.
 import io
 import system { FsError }
-import ./diary { Diary }
+import ./diary { Diary, Flaw }
 import ./visit { Minutes }
 
 pub type DiaryFile {
@@ -10,11 +10,10 @@ pub type DiaryFile {
 }
 
 pub type Trouble =
-  | unreadable
-  | tales_changed
+  | flawed(Flaw)
   | other_keeper(kept: Int, asked: Int)
   | other_bus(kept: Minutes?, asked: Minutes)
-  | changed
+  | overwritten
   | not_undone(FsError)
 
 pub data Refusal { file: Text, trouble: Trouble }
@@ -22,12 +21,12 @@ pub data Refusal { file: Text, trouble: Trouble }
 pub Refusal is Shown {
   fn text(self) -> LogLine {
     match @trouble {
-      :unreadable => "{@file}: can't be read as a whole diary"
-      :tales_changed => "{@file}: the tales have changed since it was saved"
+      :flawed(:unreadable) => "{@file}: can't be read as a whole diary"
+      :flawed(:tales_changed) => "{@file}: the tales have changed since it was saved"
       :other_keeper(kept, asked) => "{@file}: is a diary of keeper {kept}, not of keeper {asked}"
       :other_bus(none, asked) => "{@file}: was begun without --minutes, not with {asked}"
       :other_bus(some(kept), asked) => "{@file}: was begun with --minutes {kept}, not with {asked}"
-      :changed => "{@file}: has been changed by another run or program"
+      :overwritten => "{@file}: has been changed by another run or program"
       :not_undone(reason) => "{@file}: {reason}, and it may hold a turn that wasn't printed"
     }
   }
@@ -51,8 +50,7 @@ pub fn DiaryFile.diary(self, seed: Int?, minutes: Minutes?) -> Diary? {
       and (minutes is none or minutes == kept.first_bus)
   }
 
-  found = diary.decode(try @contents) catch diary.TalesChanged(_) { fail @refusal(:tales_changed) }
-  kept = found else fail @refusal(:unreadable)
+  kept = diary.decode(try @contents) catch flaw { fail @refusal(:flawed(flaw)) }
   if seed is some(asked) and asked != kept.seed { fail @refusal(:other_keeper(kept.seed, asked)) }
   if minutes is some(asked) and minutes != kept.first_bus {
     fail @refusal(:other_bus(kept.first_bus, asked))
@@ -75,7 +73,7 @@ pub fn DiaryFile.save(edit self, latest: Diary) {
 
 fn DiaryFile.swap(self, expected: [u8]?, contents: [u8]) {
   io.update(@path, found => {
-    if found is not none and found != expected { fail @refusal(:changed) }
+    if found is not none and found != expected { fail @refusal(:overwritten) }
     copy contents
   })
 }

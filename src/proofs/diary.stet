@@ -28,6 +28,12 @@ spec fn is_playable(saved: SavedDiary) -> Bool {
   saved.entries.size > 0 and replayed(saved.keeper, saved.first_bus, saved.entries) is not none
 }
 
+spec fn is_read_from(diary: Diary, saved: SavedDiary) -> Bool {
+  diary.seed == saved.keeper
+    and diary.first_bus == saved.first_bus
+    and diary.entries == saved.entries
+}
+
 // If some entries can be played, then so can the first few.
 proof fn start_replays(seed: Int, first_bus: Minutes?, entries: [Entry], count: Int) {
   require 0 <= count <= entries.size, replayed(seed, first_bus, entries) is not none

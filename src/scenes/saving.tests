@@ -9,7 +9,10 @@ with scenarios
 
 // How many turns and winters the diary has.
 fn steps_kept() -> Int {
-  kept = diary.decode(read_file("dam.diary") else return 0) else panic("the diary is damaged")
+  kept = diary.decode(read_file("dam.diary") else return 0) catch _ {
+    panic("the diary is damaged")
+  }
+
   kept.visit.talk.turns + kept.visit.winters
 }
 
