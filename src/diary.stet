@@ -8,7 +8,7 @@ import ./life
 import ./talk { Move, after_hearing, has_told_every_fact, turn_for }
 import ./visit { Exchange, Minutes, Visit }
 
-// A stray word isn't kept, since it may be huge, or a guess at an answer.
+// A move or a winter. A move doesn't say what a stray word was, so no guess at an answer is kept.
 type Entry = murmur | interruption | subject(Int) | stray | winter
 
 // Nothing follows the closing brace, not even a newline, so a diary that's cut short is never
@@ -63,8 +63,8 @@ pub fn Diary.play(edit self, move: Move) -> Exchange {
   claim @first_bus == old @first_bus
 
   // The turn that goes to the screen is the one that he decided, and that the diary will replay.
-  claim after_hearing((old @visit).talk, without_word(move)) == @visit.talk
-  claim turn_for((old @visit).talk, without_word(move)) == result.turn and result.move == move
+  claim after_hearing((old @visit).talk, move) == @visit.talk
+  claim turn_for((old @visit).talk, move) == result.turn and result.move == move
 
   // His reply isn't lost on the way.
   claim move is :murmur or result.turn.tale != result.turn.from or result.reply is not none
@@ -72,10 +72,7 @@ pub fn Diary.play(edit self, move: Move) -> Exchange {
     == (move is :interruption and result.turn.tale == result.turn.from)
 
   @entries.push(entry_for(move))
-
-  // A stray word isn't recorded, so it's kept from the rules too, and only goes into his reply.
-  :stray(word) = move else return @visit.play(move)
-  @visit.play(:stray("")).with_stray_word(word)
+  @visit.play(move)
 }
 
 pub fn Diary.pass_winter(edit self) {
@@ -92,7 +89,7 @@ fn entry_for(move: Move) -> Entry {
     :murmur => :murmur
     :interruption => :interruption
     :subject(tale) => :subject(tale)
-    :stray(_) => :stray
+    :stray => :stray
   }
 }
 
@@ -172,7 +169,7 @@ fn replay(saved: SavedDiary) -> Diary {
       :murmur => _ = diary.play(:murmur)
       :interruption => _ = diary.play(:interruption)
       :subject(tale) => _ = diary.play(:subject(tale))
-      :stray => _ = diary.play(:stray(""))
+      :stray => _ = diary.play(:stray)
       :winter => diary.pass_winter()
     }
   }

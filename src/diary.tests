@@ -30,7 +30,7 @@ fn with_fingerprint(older: Str) -> Text {
 test "a diary of this version can always be read, and so can one without a fingerprint" {
   older = `{"keeper":7,"entries":["murmur",{"subject":2},"stray","interruption"]}`
   written = with_fingerprint(older)
-  diary = after(7, [:subject(2), :stray("BANANA"), :interruption])
+  diary = after(7, [:subject(2), :stray, :interruption])
   expect diary.encode() == written and is_same(decode(written), diary)
   expect is_same(decode(older), diary)
 }
@@ -73,7 +73,7 @@ test "a diary reads back as the visit that wrote it" (
 }
 
 test "a diary that's cut short anywhere is refused" {
-  whole = after(7, [:subject(12), :stray("X"), :murmur]).encode()
+  whole = after(7, [:subject(12), :stray, :murmur]).encode()
   for size in 0..whole.size { expect decode(whole[..size]) fails :unreadable }
 }
 
@@ -108,8 +108,4 @@ test "a diary can't have anything after a win" {
   won = after(7, guide.winning_moves(after(7, []).visit.talk))
   expect won.visit.is_won() and is_same(reread(7, won.entries), won)
   expect reread(7, won.entries + [each(Entry.murmur, :subject(0), :winter)]) fails :unreadable
-}
-
-test "a diary doesn't keep a word that the player guessed" {
-  expect after(68, [:stray("7314")]).encode() == after(68, [:stray("BANANA")]).encode()
 }

@@ -58,7 +58,17 @@ pub fn tuba_life() -> Life {
 
 // After his opening, these moves fill the goose's gauge, and in the small life they leave him two
 // passages into the quarry.
-pub fn to_the_brink() -> List<Move> { [Move.subject(mabel)] + List.filled(5, Move.stray("X")) }
+pub fn to_the_brink() -> List<Move> { [Move.subject(mabel)] + List.filled(5, Move.stray) }
+
+// A line that a player could type for this move, and that's echoed just as it is.
+pub fn line_for(move: Move, keeper: Life) -> Text {
+  match move {
+    :murmur => "mm"
+    :interruption => "wait"
+    :subject(tale) => keeper.tales[tale].word.lower_ascii()
+    :stray => "banana"
+  }
+}
 
 // A generated move. Few of a life's words are open at once, so `open_word` picks among those.
 pub type Play = murmur | interruption | stray | any_word(u8) | open_word(u8)
@@ -67,7 +77,7 @@ pub fn move_for(play: Play, state: Talk) -> Move {
   match play {
     :murmur => :murmur
     :interruption => :interruption
-    :stray => :stray("BANANA")
+    :stray => :stray
     :any_word(n) => :subject(Int(n) % state.channels.size)
     :open_word(n) => {
       open = state.tales_where(tale => state.is_open(tale))

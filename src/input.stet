@@ -3,7 +3,12 @@ import unicode
 import ./life { Life }
 import ./talk { Move }
 
-pub type Command = say(Move) | notes | help | quit
+// A move comes with the word that he took it for, in capitals. The rules go by the move alone, and
+// the word is only for printing.
+pub type Command = say(move: Move, word: Text) | notes | help | quit
+
+const murmur = Command.say(:murmur, "MM")
+const interruption = Command.say(:interruption, "WAIT")
 
 const murmurs: List<Text> = [
   "AH", "OH", "UH", "UM", "YES", "YEAH", "AYE", "OK", "OKAY", "GO", "I", "QUITE", "REALLY", "RIGHT",
@@ -18,38 +23,28 @@ const interruptions: List<Text> = [
 // He only catches one word of a sentence: the first subject in it, or else a WAIT or a STOP, or
 // else its first word. A first word that asks for the notes or the help yields only to a subject.
 pub fn understand(line: Str, life: Life) -> Command {
-  claim if result is :say(:subject(tale)) { 0 <= tale < life.tales.size }
+  claim if result is :say(:subject(tale), _) { 0 <= tale < life.tales.size }
 
   shouted = unicode.upper(line)
   words = unicode
     .split_where(shouted, c => not unicode.is_letter(c) and not c.is_digit())
     .filter(word => not word.is_empty())
   for word in words {
-    if life.find(word) is some(subject) { return :say(:subject(subject)) }
+    if life.find(word) is some(subject) { return :say(:subject(subject), word) }
   }
 
   first = words.first() else return match line.trim() {
     "?" => :help
-    else => :say(if line.has('!') { :interruption } else { :murmur })
+    else => if line.has('!') { interruption } else { murmur }
   }
 
   if first == "NOTES" or first == "FORM" { return :notes }
   if first == "HELP" { return :help }
   if first == "QUIT" and words.size == 1 { return :quit }  // "Quit rambling!" is meant for him.
-  if words.any(word => word == "WAIT" or word == "STOP") { return :say(:interruption) }
-  if interruptions.has(first) { return :say(:interruption) }
-  if murmurs.has(first) or is_hum(first) { return :say(:murmur) }
-  :say(:stray(first))
-}
-
-// The plainest line that he understands as this move.
-pub fn line_for(move: Move, life: Life) -> Text {
-  match move {
-    :murmur => "mm"
-    :interruption => "wait"
-    :subject(tale) => unicode.lower(life.tales[tale].word)
-    :stray(word) => unicode.lower(word)
-  }
+  if words.any(word => word == "WAIT" or word == "STOP") { return interruption }
+  if interruptions.has(first) { return interruption }
+  if murmurs.has(first) or is_hum(first) { return murmur }
+  :say(:stray, first)
 }
 
 // Such as "MM", "HMMM" or "MHM".

@@ -4,21 +4,22 @@ import ./stock
 fn meaning(line: Str) -> Command { understand(line, small_life()) }
 
 test "a blank line or a polite noise is a murmur" {
-  expect meaning(each("", "  ", "...", "mm", "Hmmm.", "go on", "I see")) == :say(:murmur)
+  expect meaning(each("", "  ", "...", "mm", "Hmmm.", "go on", "I see")) == :say(:murmur, "MM")
 }
 
 test "a protest is an interruption" {
-  expect meaning(each("!", "wait", "No!", "excuse me", "but—")) == :say(:interruption)
+  expect meaning(each("!", "wait", "No!", "excuse me", "but—")) == :say(:interruption, "WAIT")
 }
 
 test "he catches the first subject in a sentence" {
-  expect meaning(each("goose", " GOOSE!", "wait, the goose and Mabel?")) == :say(:subject(goose))
-  expect meaning("Mabel's") == :say(:subject(mabel))
+  expect meaning(each("goose", " GOOSE!", "wait, the goose and Mabel?"))
+    == :say(:subject(goose), "GOOSE")
+  expect meaning("Mabel's") == :say(:subject(mabel), "MABEL")
 }
 
 test "a word that he doesn't know is a stray, with nothing in it but letters and digits" {
-  expect meaning("café au lait") == :say(:stray("CAFÉ"))
-  expect meaning("\u{1b}[2J") == :say(:stray("2J"))
+  expect meaning("café au lait") == :say(:stray, "CAFÉ")
+  expect meaning("\u{1b}[2J") == :say(:stray, "2J")
 }
 
 test "notes, help and quit aren't said to him" {
@@ -33,8 +34,8 @@ test "every subject in the stock can be typed, and none hides another move" {
     for word in anecdote.words.split('|') {
       var keeper = small_life()
       keeper.tales[goose].word = word
-      expect understand(word.lower_ascii(), keeper) == :say(:subject(goose))
-      expect understand(word, Life { ..keeper, tales: [] }) == :say(:stray(word))
+      expect understand(word.lower_ascii(), keeper) == :say(:subject(goose), word)
+      expect understand(word, Life { ..keeper, tales: [] }) == :say(:stray, word)
     }
   }
 }
@@ -66,15 +67,15 @@ test "a sentence interrupts him just when it should" (picks: List<u8>) {
       sentence = words[..size]
       meant = meaning(sentence.join(gap))
       if sentence.has("goose") {
-        expect meant == :say(:subject(goose))
+        expect meant == :say(:subject(goose), "GOOSE")
       } else if first == "notes" or first == "form" {
         expect meant == :notes
       } else if first == "help" {
         expect meant == :help
       } else if only_first.has(first) or sentence.any(word => anywhere.has(word)) {
-        expect meant == :say(:interruption)
+        expect meant == :say(:interruption, "WAIT")
       } else {
-        expect meant is :say(:murmur | :stray(_)) and meant == meaning(first)
+        expect meant is :say(:murmur | :stray, _) and meant == meaning(first)
       }
     }
   }

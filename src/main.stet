@@ -54,10 +54,10 @@ fn play(options: Options) {
       :quit => break
       :notes => io.write_stdout("\n{screen.notes(diary.visit)}")
       :help => io.write_stdout("\n{screen.help}")
-      :say(move) => {
-        echo = if Terminal.is_terminal(:input) { "" } else { screen.echo(diary.visit.talk, move) }
+      :say(move, word) => {
+        echo = if Terminal.is_terminal(:input) { "" } else { screen.echo(word) }
         said = diary.play(move)
-        turn = screen.exchange(diary.visit, said, has_diary: file is not none)
+        turn = screen.exchange(diary.visit, said, word, has_diary: file is not none)
         save_and_print(edit file, diary, "{echo}\n{turn}")
         if diary.visit.is_over() { return }
       }
@@ -89,7 +89,7 @@ fn arrive(edit file: DiaryFile?, seed: Int, minutes: Minutes?) -> Diary {
   var diary = Diary.new(seed, minutes)
   greeting = screen.arrival(diary.visit, seed)
   opening = diary.play(:murmur)
-  save_and_print(edit file, diary, greeting + screen.exchange(diary.visit, opening))
+  save_and_print(edit file, diary, greeting + screen.turn(diary.visit, opening))
   diary
 }
 

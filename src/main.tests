@@ -1,6 +1,7 @@
 // These tests run the real main on a simulated machine. This file has the helpers that run it, and
 // the tests of its command line and its input. The rest are in scenes/, by topic.
 import server/scenarios { CommandResult, becomes_true, run_command, start_command }
+import ./helpers { line_for }
 import ./life
 import ./talk { Move }
 
@@ -37,7 +38,7 @@ pub fn word_by_word(text: Str) -> List<Text> { text.words().map(word => copy wor
 // A line for each move.
 pub fn lines_for(seed: Int, moves: [Move]) -> List<Text> {
   keeper = life.generate(seed)
-  moves.map(move => input.line_for(move, keeper))
+  moves.map(move => line_for(move, keeper))
 }
 
 // A phrase may be wrapped anywhere, so it's looked for in this.

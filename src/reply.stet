@@ -3,9 +3,9 @@ import ./route
 import ./talk { Move, Talk, Turn }
 
 pub type Reply =
-  | swept_away   // He was in flood, and didn't hear it.
-  | pressing_on  // He was interrupted, but has no other tale to turn to.
-  | puzzled(word: Text)
+  | swept_away           // He was in flood, and didn't hear it.
+  | pressing_on          // He was interrupted, but has no other tale to turn to.
+  | puzzled              // The word means nothing to him.
   | on_it(subject: Int)  // It's the tale that he was on.
   | not_before(subject: Int, obstacle: Int)
   | comes_into(subject: Int, tale: Int)
@@ -18,7 +18,7 @@ pub fn to(move: Move, turn: Turn, talk: Talk, was_flooding: Bool) -> Reply? {
   match move {
     :interruption if turn.tale == turn.from => :pressing_on
     :murmur | :interruption => none
-    :stray(word) => if is_deaf { :swept_away } else { :puzzled(word) }
+    :stray => if is_deaf { :swept_away } else { :puzzled }
     :subject(subject) if subject == turn.tale and subject != turn.from => none
     :subject(_) if is_deaf => :swept_away
     :subject(subject) if subject == turn.from => :on_it(subject)

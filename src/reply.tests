@@ -40,7 +40,7 @@ test "he has gone past a subject unless he names it again, in a passage or a rec
 
 test "the subject that he's on, and a word that's no subject, get no hint" {
   expect last_reply(small_life(), [:subject(goose)]) == :on_it(goose)
-  expect last_reply(small_life(), [:stray("X")]) == :puzzled("X")
+  expect last_reply(small_life(), [:stray]) == :puzzled
 }
 
 test "a burst and its flood sweep a word away" {

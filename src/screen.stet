@@ -1,8 +1,7 @@
 // Lays out all that the player reads. Each function returns whole lines.
 import unicode
 import unicode/wrapping
-import ./input
-import ./talk { Move, Talk, bursting_point }
+import ./talk { Talk, bursting_point }
 import ./visit { Exchange, Visit }
 import ./voice
 
@@ -65,9 +64,14 @@ fn reminder(visit: Visit) -> Text {
 
 pub fn already_won(visit: Visit, seed: Int) -> Text { "{title(seed)}{form(visit)}\nTHE END\n" }
 
-pub fn exchange(visit: Visit, said: Exchange, has_diary: Bool = false) -> Text {
+// Any reply to the word that he caught, and then his turn.
+pub fn exchange(visit: Visit, said: Exchange, word: Str, has_diary: Bool = false) -> Text {
+  reply = said.reply else return turn(visit, said, has_diary)
+  paragraph(voice.retort(visit.talk, reply, word)) + turn(visit, said, has_diary)
+}
+
+pub fn turn(visit: Visit, said: Exchange, has_diary: Bool = false) -> Text {
   var text = ""
-  if said.reply is some(reply) { text += paragraph(voice.retort(visit.talk, reply)) }
   if said.turn.bridge is :burst { text += paragraph("({voice.vary(visit.talk, omens)})") }
   for speech in voice.speak(visit.talk, said.move, said.turn) { text += paragraph(speech) }
   if said.turn.passage is not none { text += progress(visit, said.turn.tale) }
@@ -180,7 +184,7 @@ pub fn walking_out() -> Text {
 pub fn stepping_out() -> Text { paragraph("You step out for some air. He holds his breath.") }
 
 // Stands in for the player's typing, in a transcript.
-pub fn echo(talk: Talk, move: Move) -> Text { "> {input.line_for(move, talk.life)}\n" }
+pub fn echo(word: Str) -> Text { "> {unicode.lower(word)}\n" }
 
 fn position(visit: Visit) -> Text {
   tale = visit.talk.life.tales[visit.talk.current]

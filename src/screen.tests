@@ -1,6 +1,12 @@
 import ./guide
-import ./helpers { Play, drawn_move, goose, mabel, quarry, to_the_brink, tuba, tuba_life }
+import ./helpers { Play, drawn_move, goose, line_for, mabel, quarry, to_the_brink, tuba, tuba_life }
 import ./life
+import ./talk { Move }
+
+// What's printed once the player has made this move.
+pub fn printed_for(state: Visit, said: Exchange, has_diary: Bool = false) -> Text {
+  exchange(state, said, line_for(said.move, state.talk.life), has_diary)
+}
 
 // The visit, and what's printed for the last of these moves. He has told one passage of the goose
 // before them.
@@ -9,7 +15,7 @@ fn played(moves: [Move]) -> (Visit, Text) {
   var text = ""
   for move in [Move.murmur] + moves {
     said = state.play(move)
-    text = exchange(state, said)
+    text = printed_for(state, said)
   }
 
   (state, text)
@@ -30,7 +36,7 @@ test "a word is listed just when it will steer him, and each gauge shows its pre
   for _ in 0..30 {
     said = state.play(drawn_move(plays, state.talk))
     if state.is_over() { return }
-    text = exchange(state, said)
+    text = printed_for(state, said)
     listed = (text.cut_text("| Words: ").1 else "").words().map(word => word.trim_suffix(","))
     for subject, tale in state.talk.life.tales {
       var next = copy state.talk
@@ -58,7 +64,7 @@ test "a burst is shown as one, and an ordinary return isn't" {
 }
 
 test "a reply comes before the passage that he carries on with" {
-  expect shown([:stray("BANANA")])
+  expect shown([:stray])
     .starts_with("Banana, is it? You do run on, don't you?\n\n—goose part two—\n")
 }
 
@@ -73,7 +79,7 @@ test "interrupted, he either changes story or first says that he's pressing on" 
     for tried in [move, Move.interruption] {
       var next = copy state
       said = next.play(tried)
-      text = exchange(next, said)
+      text = printed_for(next, said)
       presses_on = tried is :interruption and next.talk.current == state.talk.current
       expect text.starts_with("Wait? There's nothing to go back to, so I'll press on.\n\n")
         == presses_on
@@ -98,7 +104,7 @@ test "the help warns of every way that a story gets cut off" (seed: Int, plays: 
       :subject(_) => "He turns to it if it's listed under Words."
       :interruption if had_cut_off => "He goes back to the last story cut off."
       :interruption => "If there's none, he changes the subject if he can."
-      :murmur | :stray(_) => panic("the help gives no warning for this move")
+      :murmur | :stray => panic("the help gives no warning for this move")
     }
 
     expect help.contains(warning)
@@ -146,7 +152,8 @@ test "each turn takes a minute, and the bus goes after the last" {
   var state = Visit.new(life.generate(1))
   for left in reverse 0..state.minutes {
     said = state.play(:murmur)
-    expect exchange(state, said).contains(if left > 0 { "Bus in {left} min" } else { "last bus" })
+    expect printed_for(state, said)
+      .contains(if left > 0 { "Bus in {left} min" } else { "last bus" })
     expect state.is_over() == (left == 0)
   }
 }
@@ -181,7 +188,7 @@ test "a first passage that names only a fact offers no words" {
   small.tales[0].passages[2].names = [mabel]
   var state = Visit.new(small)
   said = state.play(:murmur)
-  expect exchange(state, said).ends_with("Words: none yet\n")
+  expect printed_for(state, said).ends_with("Words: none yet\n")
 }
 
 test "coming back shows the notes, where he had got to and the status" {
@@ -239,7 +246,7 @@ fn last_screen(edit state: Visit, player: fn(Talk) -> Move) -> Text {
   var text = ""
   while not state.is_over() {
     said = state.play(player(state.talk))
-    text = exchange(state, said, has_diary: true)
+    text = printed_for(state, said, has_diary: true)
   }
 
   text

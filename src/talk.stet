@@ -9,7 +9,7 @@ pub type Move =
   | murmur
   | interruption
   | subject(Int)  // a word that names one of the life's subjects
-  | stray(Text)   // any other word
+  | stray         // any other word. Which one it was changes nothing but how he words his reply.
 
 // How he gets from the tale that he was on to the one that he speaks of in this turn.
 pub type Bridge =
@@ -114,7 +114,7 @@ spec fn steers(talk: Talk, move: Move) -> Bool {
   match move {
     :subject(asked) => can_turn_to(talk, asked) and not talk.is_flooding
     :interruption => any tale in 0..talk.channels.size { is_backed_up(talk, tale) }
-    :murmur | :stray(_) => false
+    :murmur | :stray => false
   }
 }
 

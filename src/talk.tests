@@ -25,7 +25,7 @@ test "a word steers him only once he has named it" {
   expect last_turn([:subject(quarry)]).bridge == :carry_on
   expect last_turn([:murmur, :subject(quarry)])
     == Turn { from: goose, tale: quarry, bridge: :slide, passage: 0 }
-  expect last_turn([each(Move.subject(tuba), :subject(goose), :subject(-1), :stray("X"))])
+  expect last_turn([each(Move.subject(tuba), :subject(goose), :subject(-1), :stray)])
     == Turn { from: goose, tale: goose, bridge: :carry_on, passage: 1 }
 }
 
@@ -67,7 +67,7 @@ fn goose_pressure(moves: [Move]) -> Int {
 test "pressure rises by one for a murmur, two for a word, and more after a second cut" {
   expect goose_pressure([]) == 2
   expect goose_pressure([:murmur]) == 3
-  expect goose_pressure([:stray("X")]) == 4
+  expect goose_pressure([:stray]) == 4
   expect goose_pressure([:subject(goose)]) == 0
   expect goose_pressure([:subject(goose), :subject(mabel), :murmur]) == 5
 }

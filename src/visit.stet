@@ -31,16 +31,6 @@ pub type Visit {
 // All that happened in one turn.
 pub data Exchange { move: Move, reply: Reply?, turn: Turn }
 
-// The same exchange, had the player's stray word been this one.
-pub fn Exchange.with_stray_word(self, word: Text) -> Exchange {
-  claim result.turn == @turn and result.move == :stray(word)
-  claim result.reply == if @reply is some(:puzzled(_)) { some(Reply.puzzled(word)) } else { @reply }
-
-  var said = Exchange { ..self, move: :stray(word) }
-  if said.reply is some(:puzzled(_)) { said.reply = :puzzled(word) }
-  said
-}
-
 pub fn Visit.new(take life: Life) -> Visit {
   claim result.talk.life == life and result.talk.turns == 0 and result.minutes >= 15
 

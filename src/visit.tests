@@ -1,6 +1,6 @@
 import sim
 import ./helpers { Play, drawn_move, goose, quarry_life }
-import ./screen
+import ./screen { printed_for }
 
 // What's printed for the last turn, if the guide plays and the bus leaves this much later than it
 // needs.
@@ -12,7 +12,7 @@ fn ending(seed: Int, spare: Int) -> Text {
   for move in moves {
     if state.is_over() { break }
     said = state.play(move)
-    text = screen.exchange(state, said)
+    text = printed_for(state, said)
   }
 
   text
@@ -52,7 +52,7 @@ test "nothing that's printed depends on an answer until its tale is told to the 
     move = if at < lead { guided[at] } else { drawn_move(plays, real.talk, after_turn: lead) }
     said = real.play(move)
     other_said = other.play(move)
-    is_same = screen.exchange(real, said) == screen.exchange(other, other_said)
+    is_same = printed_for(real, said) == printed_for(other, other_said)
       and screen.notes(real) == screen.notes(other)
     expect is_same == (real.talk.channels[secret].told < 4)
     expect is_same == (screen.coming_back(real, seed) == screen.coming_back(other, seed))
@@ -66,7 +66,7 @@ test "he says that he's pressing on even if all that he has left is a recap" {
   var state = Visit { talk: Talk.new(small), minutes: 60 }
   for _ in 0..4 { _ = state.play(:murmur) }
   said = state.play(:interruption)
-  expect screen.exchange(state, said).starts_with(
+  expect printed_for(state, said).starts_with(
     "Wait? There's nothing to go back to, so I'll press on.\n\nI've told you about the GOOSE"
   )
 }

@@ -37,13 +37,13 @@ pub fn rest_of(talk: Talk, cut_off: Int) -> List<Text> {
   ["Back to {tale.subject()}. {cue(tale, told)}", "—{rest}"]
 }
 
-// He gets this in before the turn's own words.
-pub fn retort(talk: Talk, reply: Reply) -> Text {
+// He gets this in before the turn's own words. `word` is the one that he caught.
+pub fn retort(talk: Talk, reply: Reply, word: Str) -> Text {
   tales = talk.life.tales
   match reply {
     :swept_away => "(Your word is swept away.)"
     :pressing_on => "Wait? There's nothing to go back to, so I'll press on."
-    :puzzled(word) => puzzled(talk, capitalized(unicode.lower(word)))
+    :puzzled => puzzled(talk, capitalized(unicode.lower(word)))
     :on_it(subject) if subject == talk.current =>
       "Yes, {tales[subject].subject()}, that's what I'm telling you."
     :on_it(subject) => "No, that's all there is of {tales[subject].subject()}. I'm sorry too."

@@ -53,13 +53,13 @@ test "every wording of a change of subject names the subject" (seed: Int, plays:
 test "a hint about a finished tale says that he has told it" {
   var state = Talk.new(small_life())
   for _ in 0..5 { _ = state.hear(:murmur) }
-  expect retort(state, :comes_into(goose, mabel))
+  expect retort(state, :comes_into(goose, mabel), "GOOSE")
     == "I've done the GOOSE, you know. But there's a mention in the story of MABEL."
 }
 
 test "a word that puzzles him starts his sentence with a capital, in any alphabet" {
   (word, repeated) = each(("BANANA", "Banana?"), ("ÉCLAIR", "Éclair?"), ("ЧАЙ", "Чай?"))
-  expect retort(Talk.new(small_life()), :puzzled(word)).starts_with(repeated)
+  expect retort(Talk.new(small_life()), :puzzled, word).starts_with(repeated)
 }
 
 // Whether a hint means something true to a player who asked for this subject. In a wording, X is
@@ -108,7 +108,8 @@ test "every hint is true as he words it" (seed: Int, plays: List<Play>) {
       hint = said.reply else continue
       if hint is :swept_away | :on_it(_) { continue }
       paragraphs = speak(next.talk, said.move, said.turn)
-      expect is_true(retort(next.talk, hint), paragraphs[paragraphs.size - 1], asked, next.talk)
+      worded = retort(next.talk, hint, next.talk.life.tales[asked].word)
+      expect is_true(worded, paragraphs[paragraphs.size - 1], asked, next.talk)
     }
   }
 }

@@ -19,7 +19,7 @@ spec fn replayed(seed: Int, first_bus: Minutes?, entries: [Entry]) -> Visit? {
     :murmur => after_move(before, :murmur)
     :interruption => after_move(before, :interruption)
     :subject(tale) => after_move(before, :subject(tale))
-    :stray => after_move(before, :stray(""))
+    :stray => after_move(before, :stray)
     :winter => after_winter(before)
   }
 }
@@ -42,10 +42,6 @@ proof fn start_replays(seed: Int, first_bus: Minutes?, entries: [Entry], count: 
   if count < entries.size {
     start_replays(seed, first_bus, entries[..entries.size - 1], count)
   }
-}
-
-spec fn without_word(move: Move) -> Move {
-  if move is :stray(_) { :stray("") } else { move }
 }
 
 // These four are only for claims, to which a call that doesn't return gives none.

@@ -1,10 +1,10 @@
 // Stepping out of a visit and taking it up from its diary, in the same season or the next.
 import server/scenarios { read_file, start_command, write_file }
 import /src/guide
-import /src/helpers { Play, drawn_move }
+import /src/helpers { Play, drawn_move, line_for }
 import /src/life
-import /src/main { lines_for, run_game, two_facts, with_diary, with_game, word_by_word }
-import /src/screen
+import /src/main { run_game, two_facts, with_diary, with_game, word_by_word }
+import /src/screen { printed_for }
 import /src/visit { Visit }
 
 with scenarios
@@ -222,11 +222,11 @@ test "stepping out after every move changes no turn, in any season" (seed: u16, 
         guide.next_move(stayed.talk) else panic("it isn't won yet")
       }
 
-      echo = screen.echo(stayed.talk, move)
+      line = line_for(move, stayed.talk.life)
       said = stayed.play(move)
-      turn = screen.exchange(stayed, said, has_diary: true)
+      turn = printed_for(stayed, said, has_diary: true)
       ending = if stayed.is_over() { "" } else { stepping_out }
-      expect with_diary("", lines_for(seed, [move])).ends_with("{echo}\n{turn}{ending}")
+      expect with_diary("", [line]).ends_with("> {line}\n\n{turn}{ending}")
     }
 
     expect stayed.winters <= 2

@@ -3,7 +3,7 @@ import tasks
 import server/scenarios { becomes_true, main_host, read_file, set_disk_fault, start_command }
 import /src/diary
 import /src/life
-import /src/main { on_one_line, run_game, two_facts, with_diary, with_game }
+import /src/main { on_one_line, printed, run_game, two_facts, with_diary, with_game }
 
 with scenarios
 
@@ -14,6 +14,14 @@ fn steps_kept() -> Int {
   }
 
   kept.visit.talk.turns + kept.visit.winters
+}
+
+test "a diary doesn't keep a word that the player guessed" {
+  with_game(() => {
+    _ = printed("--seed 68 --diary guess.diary", ["7314"])
+    _ = with_diary("--seed 68", ["banana"])
+    expect steps_kept() == 2 and read_file("guess.diary") == read_file("dam.diary")
+  })
 }
 
 test "a kill, a power cut or a failing disk loses nothing that was printed" {
