@@ -38,7 +38,7 @@ pub type Diary {
   claim life_of(@seed) == @visit.talk.life
 
   // Until a winter has passed, the bus is the one that the player chose.
-  claim if @first_bus is some(chosen) and @visit.winters == 0 { @visit.minutes == chosen }
+  claim if @first_bus is some(chosen) and @visit.winters == 0 { @visit.next_bus == chosen }
 
 pub fn Diary.new(seed: Int, first_bus: Minutes? = none) -> Diary {
   claim if first_bus is none { succeeds }
@@ -54,7 +54,7 @@ pub fn Diary.new(seed: Int, first_bus: Minutes? = none) -> Diary {
 
 fn begin_visit(seed: Int, first_bus: Minutes?) -> Visit {
   keeper = life.generate(seed)
-  if first_bus is some(minutes) { Visit.with_bus(keeper, minutes) } else { Visit.new(keeper) }
+  if first_bus is some(chosen) { Visit.with_bus(keeper, chosen) } else { Visit.new(keeper) }
 }
 
 pub fn Diary.play(edit self, move: Move) -> Exchange {

@@ -16,7 +16,8 @@ fn reread(seed: Int, entries: [Entry]) -> Diary {
 fn is_same(diary: Diary, written: Diary) -> Bool {
   (a, b) = (diary.visit, written.visit)
   (diary.seed, diary.first_bus, diary.entries) == (written.seed, written.first_bus, written.entries)
-    and (a.minutes, a.winters, a.obstacles, a.leads) == (b.minutes, b.winters, b.obstacles, b.leads)
+    and (a.next_bus, a.winters, a.obstacles, a.leads)
+      == (b.next_bus, b.winters, b.obstacles, b.leads)
     and (a.talk.life, a.talk.channels) == (b.talk.life, b.talk.channels)
     and (a.talk.current, a.talk.turns) == (b.talk.current, b.talk.turns)
     and a.talk.is_flooding == b.talk.is_flooding
@@ -58,7 +59,7 @@ test "a diary reads back as the visit that wrote it" (
   turns: u8,
   spare: u8?,
 ) {
-  guided = Diary.new(seed).visit.minutes - 15
+  guided = Diary.new(seed).visit.next_bus - 15
   var diary = after(seed, [], spare.map(more => Minutes.of(guided + more) else panic("too late")))
   for _ in 0..Int(turns) {
     if diary.visit.is_won() { break }
@@ -93,7 +94,7 @@ test "a diary can't name a subject that isn't in his life" {
 }
 
 test "a winter comes once, just after a missed bus, and no move comes before it" {
-  missed = List.filled(Diary.new(7).visit.minutes, Entry.murmur)
+  missed = List.filled(Diary.new(7).visit.next_bus, Entry.murmur)
   expect reread(7, missed) succeeds
   expect reread(7, missed + [Entry.winter, :murmur]) succeeds
   expect reread(

@@ -41,18 +41,18 @@ pub fn DiaryFile.open(path: Path) -> DiaryFile {
   DiaryFile { path, contents: io.read(path) }
 }
 
-// Returns none if there's no file yet. `seed` and `minutes` are the keeper and the first bus that
-// the player asked for, if any.
-pub fn DiaryFile.diary(self, seed: Int?, minutes: Minutes?) -> Diary? {
+// Returns none if there's no file yet. `seed` and `first_bus` are what the player asked for, if
+// anything.
+pub fn DiaryFile.diary(self, seed: Int?, first_bus: Minutes?) -> Diary? {
   claim if succeeds and result is some(kept) {
     kept.visit.talk.turns > 0
       and (seed is none or seed == kept.seed)
-      and (minutes is none or minutes == kept.first_bus)
+      and (first_bus is none or first_bus == kept.first_bus)
   }
 
   kept = diary.decode(try @contents) catch flaw { fail @refusal(:flawed(flaw)) }
   if seed is some(asked) and asked != kept.seed { fail @refusal(:other_keeper(kept.seed, asked)) }
-  if minutes is some(asked) and minutes != kept.first_bus {
+  if first_bus is some(asked) and first_bus != kept.first_bus {
     fail @refusal(:other_bus(kept.first_bus, asked))
   }
 

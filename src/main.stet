@@ -23,13 +23,13 @@ const quickest_keeper = 22717
 
 // Steer a lonely dam keeper's monologue with an occasional word.
 data Options {
-  seed: Int?,         // visit keeper N, who always has the same life
-  minutes: Minutes?,  // the first bus leaves N minutes after you arrive, if that's time to win
-  diary: cli.File?,   // keep the visit in FILE, or take up the one that's there
+  seed: Int?,           // visit keeper N, who always has the same life
+  first_bus: Minutes?,  // the first bus leaves N minutes after you arrive, if that's time to win
+  diary: cli.File?,     // keep the visit in FILE, or take up the one that's there
 }
 
 Options is cli.Cli {
-  seed as "--seed N", minutes as "--minutes N", diary as "--diary FILE"
+  seed as "--seed N", first_bus as "--minutes N", diary as "--diary FILE"
 }
 
 fn play(options: Options) {
@@ -39,10 +39,10 @@ fn play(options: Options) {
 
   var file: DiaryFile? = none
   if options.diary is some(named) { file = DiaryFile.open(named.path()) }
-  var diary = if file?.diary(options.seed, options.minutes) is some(kept) {
+  var diary = if file?.diary(options.seed, options.first_bus) is some(kept) {
     come_back(edit file, kept)
   } else {
-    arrive(edit file, options.seed else fresh_seed(options.minutes), options.minutes)
+    arrive(edit file, options.seed else fresh_seed(options.first_bus), options.first_bus)
   }
 
   if diary.visit.is_over() { return }
@@ -68,8 +68,8 @@ fn play(options: Options) {
 }
 
 // Picks a keeper who can be won before the player's bus, if there is one.
-fn fresh_seed(minutes: Minutes?) -> Int {
-  limit = minutes else return Random.below(fresh_seeds)
+fn fresh_seed(first_bus: Minutes?) -> Int {
+  limit = first_bus else return Random.below(fresh_seeds)
   for _ in 0..keepers_tried {
     seed = Random.below(fresh_seeds)
     if guide.winning_moves(Talk.new(life.generate(seed))).size <= limit { return seed }
@@ -78,15 +78,15 @@ fn fresh_seed(minutes: Minutes?) -> Int {
   quickest_keeper
 }
 
-fn arrive(edit file: DiaryFile?, seed: Int, minutes: Minutes?) -> Diary {
+fn arrive(edit file: DiaryFile?, seed: Int, first_bus: Minutes?) -> Diary {
   claim if succeeds { result.visit.talk.turns > 0 }
 
   // The bus is the one that was asked for, and his opening takes the first minute.
-  claim if succeeds and minutes is some(asked) {
-    result.first_bus == asked and result.visit.minutes - result.visit.talk.turns == asked - 1
+  claim if succeeds and first_bus is some(asked) {
+    result.first_bus == asked and result.visit.next_bus - result.visit.talk.turns == asked - 1
   }
 
-  var diary = Diary.new(seed, minutes)
+  var diary = Diary.new(seed, first_bus)
   greeting = screen.arrival(diary.visit, seed)
   opening = diary.play(:murmur)
   save_and_print(edit file, diary, greeting + screen.turn(diary.visit, opening))
@@ -103,7 +103,7 @@ fn come_back(edit file: DiaryFile?, take kept: Diary) -> Diary {
 
   // Short of that, coming back doesn't move the bus.
   claim if succeeds and not kept.visit.has_missed_bus() {
-    result.visit.minutes == kept.visit.minutes
+    result.visit.next_bus == kept.visit.next_bus
   }
 
   // Nothing else changes the file, so a diary that's won stays as it is.

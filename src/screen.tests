@@ -150,7 +150,7 @@ test "the answer is written down only when its tale ends" {
 
 test "each turn takes a minute, and the bus goes after the last" {
   var state = Visit.new(life.generate(1))
-  for left in reverse 0..state.minutes {
+  for left in reverse 0..state.next_bus {
     said = state.play(:murmur)
     expect printed_for(state, said)
       .contains(if left > 0 { "Bus in {left} min" } else { "last bus" })

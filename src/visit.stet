@@ -21,61 +21,66 @@ pub data TooSoon { asked: Minutes, least: Int }
 // The player's notes hold his latest hint about each subject, and nothing that he hasn't said.
 pub type Visit {
   pub readonly talk: Talk,
-  pub readonly minutes: Int,  // from the player's arrival to the next bus. A turn takes one.
+  pub readonly next_bus: Int,  // in minutes from the player's arrival. A turn takes one.
   pub readonly winters: Size = 0,  // how many the player has spent in the spare room
   pub readonly obstacles: Map<Int, Int> = Map(),  // the tale that has to be finished first
   pub readonly leads: Map<Int, Int> = Map(),  // a tale that names the subject
 }
-  claim @minutes > 0
+  claim @next_bus > 0
 
 // All that happened in one turn.
 pub data Exchange { move: Move, reply: Reply?, turn: Turn }
 
 pub fn Visit.new(take life: Life) -> Visit {
-  claim result.talk.life == life and result.talk.turns == 0 and result.minutes >= 15
+  claim result.talk.life == life and result.talk.turns == 0 and result.next_bus >= 15
 
   // It can be won with fifteen minutes to spare.
   claim at_start(life) == result.talk
   claim any moves: List<Move> {
-    is_winning(result.talk, moves) and moves.size + 15 == result.minutes
+    is_winning(result.talk, moves) and moves.size + 15 == result.next_bus
   }
 
   claim terminates
 
   start = Talk.new(life)
-  Visit { talk: start, minutes: bus_time(start) }
+  Visit { talk: start, next_bus: bus_time(start) }
 }
 
 // A visit whose first bus the player has chosen.
-pub fn Visit.with_bus(take life: Life, minutes: Minutes) -> Visit {
+pub fn Visit.with_bus(take life: Life, first_bus: Minutes) -> Visit {
   // He starts just as he does with any other bus.
-  claim if succeeds { result.minutes == minutes and at_start(life) == result.talk }
+  claim if succeeds {
+    result.next_bus == first_bus and at_start(life) == result.talk
+  }
+
   claim if succeeds { result.talk.turns == 0 and result.winters == 0 }
 
   // It can be won before the bus goes.
   claim if succeeds {
-    any moves: List<Move> { is_winning(result.talk, moves) and moves.size <= minutes }
+    any moves: List<Move> { is_winning(result.talk, moves) and moves.size <= first_bus }
   }
 
   // It's never refused if it's no more than fifteen minutes before the usual one.
-  claim if minutes >= Visit.new(life).minutes - 15 { succeeds }
+  claim if first_bus >= Visit.new(life).next_bus - 15 { succeeds }
 
   claim terminates
 
   start = Talk.new(life)
-  least = race.winning_moves(start, minutes).size
-  if least > minutes { fail TooSoon { asked: minutes, least } }
-  Visit { talk: start, minutes }
+  least = race.winning_moves(start, first_bus).size
+  if least > first_bus { fail TooSoon { asked: first_bus, least } }
+  Visit { talk: start, next_bus: first_bus }
 }
 
 fn bus_time(from: Talk) -> Int { from.turns + guide.winning_moves(from).size + spare_minutes }
 
 pub fn Visit.play(edit self, move: Move) -> Exchange {
   // Nothing can be said, and so nothing won, once the bus has gone.
-  proved require @talk.turns < @minutes
+  proved require @talk.turns < @next_bus
 
   // A turn takes one minute, and the bus doesn't wait.
-  claim @talk.turns == old @talk.turns + 1 and @minutes == old @minutes and @winters == old @winters
+  claim @talk.turns == old @talk.turns + 1
+    and @next_bus == old @next_bus
+    and @winters == old @winters
   claim terminates
 
   // He does just what the monologue's rules say, and that's the turn that goes to the screen.
@@ -121,7 +126,7 @@ spec fn is_ahead(before: Talk, turn: Turn, subject: Int) -> Bool {
 
 // Whenever the bus goes, and however many have gone, he makes the same of a move until then.
 pub proof fn bus_changes_nothing_said(a: Visit, b: Visit, move: Move) {
-  require identical(a.talk, b.talk), a.talk.turns < a.minutes, b.talk.turns < b.minutes
+  require identical(a.talk, b.talk), a.talk.turns < a.next_bus, b.talk.turns < b.next_bus
 
   claim if outcome(a, move) returns one {
     if outcome(b, move) returns other { identical(one, other) }
@@ -130,7 +135,7 @@ pub proof fn bus_changes_nothing_said(a: Visit, b: Visit, move: Move) {
 
 // This is only for that claim.
 fn outcome(visit: Visit, move: Move) -> (Exchange, Talk) {
-  proved require visit.talk.turns < visit.minutes
+  proved require visit.talk.turns < visit.next_bus
 
   var next = copy visit
   said = next.play(move)
@@ -139,7 +144,7 @@ fn outcome(visit: Visit, move: Move) -> (Exchange, Talk) {
 
 // The player stays on after a missed bus, until the spring.
 pub fn Visit.pass_winter(edit self) {
-  proved require @talk.turns >= @minutes and not has_told_every_fact(@talk)
+  proved require @talk.turns >= @next_bus and not has_told_every_fact(@talk)
 
   claim @winters == old @winters + 1
   claim terminates
@@ -155,11 +160,11 @@ pub fn Visit.pass_winter(edit self) {
 
   // The spring can be won with fifteen minutes to spare, full gauges and all.
   claim any moves: List<Move> {
-    is_winning(@talk, moves) and @talk.turns + moves.size + 15 == @minutes
+    is_winning(@talk, moves) and @talk.turns + moves.size + 15 == @next_bus
   }
 
   @talk.pass_winter()
-  @minutes = bus_time(@talk)
+  @next_bus = bus_time(@talk)
   @winters += 1
 }
 
@@ -201,17 +206,17 @@ pub fn Visit.is_won(self) -> Bool {
   @questions().all(tale => @answer(tale) is not none)
 }
 
-pub fn Visit.minutes_left(self) -> Int { @minutes - @talk.turns }
+pub fn Visit.minutes_left(self) -> Int { @next_bus - @talk.turns }
 
 // A fact that comes in the last minute counts, since a win doesn't depend on the time.
 pub fn Visit.is_over(self) -> Bool {
-  claim result == (has_told_every_fact(@talk) or @talk.turns >= @minutes)
+  claim result == (has_told_every_fact(@talk) or @talk.turns >= @next_bus)
 
   @is_won() or @minutes_left() <= 0
 }
 
 pub fn Visit.has_missed_bus(self) -> Bool {
-  claim result == (@talk.turns >= @minutes and not has_told_every_fact(@talk))
+  claim result == (@talk.turns >= @next_bus and not has_told_every_fact(@talk))
 
   @is_over() and not @is_won()
 }

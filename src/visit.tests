@@ -7,7 +7,7 @@ import ./screen { printed_for }
 fn ending(seed: Int, spare: Int) -> Text {
   keeper = life.generate(seed)
   moves = guide.winning_moves(Talk.new(keeper))
-  var state = Visit { talk: Talk.new(keeper), minutes: moves.size + spare }
+  var state = Visit { talk: Talk.new(keeper), next_bus: moves.size + spare }
   var text = ""
   for move in moves {
     if state.is_over() { break }
@@ -63,7 +63,7 @@ test "he says that he's pressing on even if all that he has left is a recap" {
   // The goose names only the quarry, which waits for Mabel.
   var small = quarry_life()
   small.tales[goose].passages[0].names = [goose]
-  var state = Visit { talk: Talk.new(small), minutes: 60 }
+  var state = Visit { talk: Talk.new(small), next_bus: 60 }
   for _ in 0..4 { _ = state.play(:murmur) }
   said = state.play(:interruption)
   expect printed_for(state, said).starts_with(
@@ -113,18 +113,18 @@ test "a chosen bus changes nothing that he says, and only the first bus" (
   spare: u8,
 ) {
   var usual = Visit.new(life.generate(seed))
-  minutes = usual.minutes - 15 + spare
-  var chosen = Visit.with_bus(usual.talk.life, Minutes.of(minutes) else panic("it's in range"))
+  first_bus = usual.next_bus - 15 + spare
+  var chosen = Visit.with_bus(usual.talk.life, Minutes.of(first_bus) else panic("it's in range"))
 
   // This one has no bus, so it can keep up with a late one.
-  usual.minutes = Int.max_value()
+  usual.next_bus = Int.max_value()
   while not chosen.is_over() {
     move = drawn_move(plays, chosen.talk)
     expect chosen.play(move) == usual.play(move) and screen.notes(chosen) == screen.notes(usual)
   }
 
   if chosen.is_won() { return }
-  expect chosen.talk.turns == minutes
+  expect chosen.talk.turns == first_bus
   chosen.pass_winter()
   expect chosen.minutes_left() == guide.winning_moves(chosen.talk).size + 15
 }

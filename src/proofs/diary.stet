@@ -6,7 +6,7 @@ part of diary
 spec fn is_allowed(visit: Visit, entry: Entry) -> Bool {
   if visit.talk.turns == 0 { return entry is :murmur }
   not has_told_every_fact(visit.talk)
-    and (entry is :winter) == (visit.talk.turns >= visit.minutes)
+    and (entry is :winter) == (visit.talk.turns >= visit.next_bus)
     and if entry is :subject(tale) { 0 <= tale < visit.talk.life.tales.size } else { true }
 }
 
@@ -48,12 +48,12 @@ proof fn start_replays(seed: Int, first_bus: Minutes?, entries: [Entry], count: 
 fn life_of(seed: Int) -> life.Life? { life.generate(seed) }
 
 fn on_arrival(seed: Int, first_bus: Minutes?) -> Visit? {
-  minutes = first_bus else return Visit.new(life.generate(seed))
-  Visit.with_bus(life.generate(seed), minutes) catch _ { return none }
+  chosen = first_bus else return Visit.new(life.generate(seed))
+  Visit.with_bus(life.generate(seed), chosen) catch _ { return none }
 }
 
 fn after_move(visit: Visit, move: Move) -> Visit? {
-  proved require visit.talk.turns < visit.minutes
+  proved require visit.talk.turns < visit.next_bus
 
   var next = copy visit
   _ = next.play(move)
