@@ -17,8 +17,8 @@ test "a move that works needs no reply" {
 }
 
 test "he says which tale leads to a subject, or which stands in its way" {
-  expect last_reply(small_life(), [:subject(tuba)]) == :comes_into(tuba, quarry)
-  expect last_reply(small_life(), [:subject(quarry)]) == :coming_to(quarry)
+  expect last_reply(small_life(), [:subject(tuba)]) == :lead(tuba, quarry, :comes_into)
+  expect last_reply(small_life(), [:subject(quarry)]) == :lead(quarry, goose, :coming_to)
   expect last_reply(quarry_life(), [:subject(quarry)]) == :not_before(quarry, mabel)
 }
 
@@ -27,15 +27,15 @@ test "he has gone past a subject unless he names it again, in a passage or a rec
   var small = quarry_life()
   small.tales[quarry].waits_for = [goose]
   asking: List<Move> = [:murmur, :murmur, :subject(quarry)]
-  expect last_reply(small, asking) == :gone_past(quarry)
+  expect last_reply(small, asking) == :lead(quarry, goose, :gone_past)
   small.tales[goose].passages[3].names = [quarry]
-  expect last_reply(small, asking) == :coming_to(quarry)
+  expect last_reply(small, asking) == :lead(quarry, goose, :coming_to)
 
   // When Mabel's tale ends, all that he can do is sum up the goose.
   small.tales[goose].passages[3].names = []
   small.tales[mabel].passages[0].names = [mabel]
   told: List<Move> = [:murmur, :murmur, :murmur, :subject(mabel), :murmur, :murmur, :murmur]
-  expect last_reply(small, told + [Move.subject(quarry)]) == :coming_to(quarry)
+  expect last_reply(small, told + [Move.subject(quarry)]) == :lead(quarry, goose, :coming_to)
 }
 
 test "the subject that he's on, and a word that's no subject, get no hint" {
@@ -52,9 +52,7 @@ test "his hints are true" (seed: Int, plays: List<Play>) {
   var state = Visit.new(life.generate(seed))
   for play in [Play.murmur] + plays {
     match state.play(move_for(play, state.talk)).reply {
-      some(:comes_into(subject, tale)) => expect state.talk.life.guests(tale).has(subject)
-      some(:coming_to(subject) | :gone_past(subject)) =>
-        expect state.talk.life.guests(state.talk.current).has(subject)
+      some(:lead(subject, tale, _)) => expect state.talk.life.guests(tale).has(subject)
       some(:not_before(subject, obstacle)) => {
         expect state.talk.life.tales[subject].waits_for.has(obstacle)
         expect not state.talk.is_finished(obstacle)

@@ -36,6 +36,17 @@ pub spec fn leads_to(talk: Talk, tale: Int, goal: Int, turns: Int) -> Bool {
   }
 }
 
+// The chain ends at the goal, and any tale just before that names it.
+spec fn arrives_at(talk: Talk, tales: [Int], goal: Int) -> Bool {
+  match tales {
+    [.., link, last] => last == goal
+      and 0 <= link < talk.life.tales.size
+      and any passage in talk.life.tales[link].passages { passage.names.has(goal) }
+    [only] => only == goal
+    [] => false
+  }
+}
+
 // The route starts with the tale that he's on, or with one that's open. There's none while the goal
 // waits for other tales.
 pub fn find(talk: Talk, goal: Int) -> Route? {
@@ -47,6 +58,8 @@ pub fn find(talk: Talk, goal: Int) -> Route? {
       and can_start_at(talk, route.tales[0])
       and leads_to(talk, route.tales[0], goal, route.turns)
   }
+
+  claim if result is some(route) { arrives_at(talk, route.tales, goal) }
 
   // If there's any way to the goal, it's found, and no other is quicker.
   claim every start in 0..talk.channels.size {

@@ -100,10 +100,12 @@ pub fn Visit.play(edit self, move: Move) -> Exchange {
   }
 
   // When he says that he's just coming to a subject, he does come to it.
-  claim if result.reply is some(:coming_to(subject)) { is_ahead(old @talk, result.turn, subject) }
+  claim if result.reply is some(:lead(subject, _, :coming_to)) {
+    is_ahead(old @talk, result.turn, subject)
+  }
 
   // When he says that he has gone past one, he has.
-  claim if result.reply is some(:gone_past(subject)) {
+  claim if result.reply is some(:lead(subject, _, :gone_past)) {
     was_named(@talk, subject) and not is_ahead(old @talk, result.turn, subject)
   }
 
@@ -111,8 +113,7 @@ pub fn Visit.play(edit self, move: Move) -> Exchange {
   turn = @talk.hear(move)
   said = reply.to(move, turn, @talk, was_flooding)
   if said is some(:not_before(subject, obstacle)) { @obstacles[subject] = obstacle }
-  if said is some(:comes_into(subject, tale)) { @leads[subject] = tale }
-  if said is some(:coming_to(subject) | :gone_past(subject)) { @leads[subject] = turn.tale }
+  if said is some(:lead(subject, tale, _)) { @leads[subject] = tale }
   Exchange { move, reply: said, turn }
 }
 

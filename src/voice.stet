@@ -1,7 +1,7 @@
 // Puts a turn into the keeper's words.
 import unicode
 import ./life { Tale }
-import ./reply { Reply }
+import ./reply { Lead, Reply }
 import ./talk { Move, Talk, Turn }
 
 // How many words he repeats to show where he stopped.
@@ -44,22 +44,11 @@ pub fn retort(talk: Talk, reply: Reply, word: Str) -> Text {
     :swept_away => "(Your word is swept away.)"
     :pressing_on => "Wait? There's nothing to go back to, so I'll press on."
     :puzzled => puzzled(talk, capitalized(unicode.lower(word)))
-    :on_it(subject) if subject == talk.current =>
-      "Yes, {tales[subject].subject()}, that's what I'm telling you."
-    :on_it(subject) => "No, that's all there is of {tales[subject].subject()}. I'm sorry too."
+    :on_it(subject) => "Yes, {tales[subject].subject()}, that's what I'm telling you."
+    :no_more(subject) => "No, that's all there is of {tales[subject].subject()}. I'm sorry too."
     :not_before(subject, obstacle) =>
       not_before(talk, capitalized(tales[subject].subject()), tales[obstacle].subject())
-    :comes_into(subject, tale) if talk.is_finished(subject) =>
-      "I've done {tales[subject].subject()}, you know. But there's a mention in the story of "
-        + "{tales[tale].subject()}."
-    :comes_into(subject, tale) if talk.is_finished(tale) =>
-      came_into(capitalized(tales[subject].subject()), tales[tale].subject())
-    :comes_into(subject, tale) =>
-      comes_into(talk, capitalized(tales[subject].subject()), tales[tale].subject())
-    :coming_to(subject) =>
-      "{capitalized(tales[subject].subject())}? I'm just coming to that, if you'd let me speak."
-    :gone_past(subject) =>
-      "{capitalized(tales[subject].subject())}? I've gone past that. Ask me again."
+    :lead(subject, tale, kind) => lead(talk, kind, tales[subject].subject(), tales[tale].subject())
   }
 }
 
@@ -81,16 +70,20 @@ fn not_before(talk: Talk, subject: Str, obstacle: Str) -> Text {
 }
 
 // The tale is a quick way to the subject, but seldom the only one, and it may be half told.
-fn comes_into(talk: Talk, subject: Str, tale: Str) -> Text {
-  vary(talk, [
-    "{subject}? You do jump about. That comes into the story of {tale}.",
-    "{subject}? You could get me there by way of {tale}.",
-    "{subject}? Remind me when I'm on {tale}.",
-  ])
-}
-
-fn came_into(subject: Str, tale: Str) -> Text {
-  "{subject}? That came into the story of {tale}. I've told you that one, but get me back on it."
+fn lead(talk: Talk, kind: Lead, subject: Str, tale: Str) -> Text {
+  asked = "{capitalized(subject)}?"
+  match kind {
+    :already_told => "I've done {subject}, you know. But there's a mention in the story of {tale}."
+    :coming_to => "{asked} I'm just coming to that, if you'd let me speak."
+    :gone_past => "{asked} I've gone past that. Ask me again."
+    :came_into =>
+      "{asked} That came into the story of {tale}. I've told you that one, but get me back on it."
+    :comes_into => vary(talk, [
+      "{asked} You do jump about. That comes into the story of {tale}.",
+      "{asked} You could get me there by way of {tale}.",
+      "{asked} Remind me when I'm on {tale}.",
+    ])
+  }
 }
 
 // A dash marks each end at which the passage breaks a sentence.

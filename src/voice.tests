@@ -51,9 +51,10 @@ test "every wording of a change of subject names the subject" (seed: Int, plays:
 }
 
 test "a hint about a finished tale says that he has told it" {
-  var state = Talk.new(small_life())
-  for _ in 0..5 { _ = state.hear(:murmur) }
-  expect retort(state, :comes_into(goose, mabel), "GOOSE")
+  var state = Visit.new(small_life())
+  for _ in 0..5 { _ = state.play(:murmur) }
+  hint = state.play(:subject(goose)).reply else panic("Mabel hasn't named the goose yet")
+  expect retort(state.talk, hint, "GOOSE")
     == "I've done the GOOSE, you know. But there's a mention in the story of MABEL."
 }
 
@@ -106,7 +107,7 @@ test "every hint is true as he words it" (seed: Int, plays: List<Play>) {
       var next = copy state
       said = next.play(:subject(asked))
       hint = said.reply else continue
-      if hint is :swept_away | :on_it(_) { continue }
+      if hint is :swept_away | :on_it(_) | :no_more(_) { continue }
       paragraphs = speak(next.talk, said.move, said.turn)
       worded = retort(next.talk, hint, next.talk.life.tales[asked].word)
       expect is_true(worded, paragraphs[paragraphs.size - 1], asked, next.talk)

@@ -10,6 +10,7 @@ spec fn are_real(talk: Talk, goal: Int, best: [Route?]) -> Bool {
       if entry is some(route) {
         route.tales.size > 0
           and route.tales[0] == tale
+          and arrives_at(talk, route.tales, goal)
           and route.turns >= 0
           and leads_to(talk, tale, goal, route.turns)
       }
