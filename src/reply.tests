@@ -1,6 +1,4 @@
-import ./helpers {
-  Play, goose, mabel, move_for, quarry, quarry_life, small_life, to_the_brink, tuba,
-}
+import ./helpers { goose, mabel, quarry, quarry_life, small_life, to_the_brink, tuba }
 import ./life { Life }
 import ./visit { Visit }
 
@@ -46,18 +44,4 @@ test "the subject that he's on, and a word that's no subject, get no hint" {
 test "a burst and its flood sweep a word away" {
   expect last_reply(small_life(), to_the_brink() + List.filled(each(1, 2), Move.subject(tuba)))
     == :swept_away
-}
-
-test "his hints are true" (seed: Int, plays: List<Play>) {
-  var state = Visit.new(life.generate(seed))
-  for play in [Play.murmur] + plays {
-    match state.play(move_for(play, state.talk)).reply {
-      some(:lead(subject, tale, _)) => expect state.talk.life.guests(tale).has(subject)
-      some(:not_before(subject, obstacle)) => {
-        expect state.talk.life.tales[subject].waits_for.has(obstacle)
-        expect not state.talk.is_finished(obstacle)
-      }
-      else => {}
-    }
-  }
 }

@@ -100,8 +100,9 @@ fn is_true(hint: Str, speech: Str, asked: Int, state: Talk) -> Bool {
 }
 
 test "every hint is true as he words it" (seed: Int, plays: List<Play>) {
-  var state = Visit.new(life.generate(seed))
-  for _ in 0..30 {
+  // The bus is late enough for all of the plays.
+  var state = Visit.with_bus(life.generate(seed), 999)
+  for _ in 0..max(plays.size + 1, 30) {
     _ = state.play(drawn_move(plays, state.talk))
     for asked in 0..state.talk.channels.size {
       var next = copy state
