@@ -219,45 +219,19 @@ pub fn Talk.bursting(self) -> Int? {
   full.max_by(tale => @channels[tale].pressure)
 }
 
-// Takes the player's move, and has him speak for one turn.
+// Takes the player's move, and has him speak for one turn. The claims are in four groups: the turn,
+// which tale he speaks of, which passage he tells, and the pressure that's left.
 pub fn Talk.hear(edit self, move: Move) -> Turn {
+  // The turn: it goes from the tale that he was on to the one that he's now on, and is counted.
   claim result.from == old @current and result.tale == @current and @life == old @life
-
-  // He changes the subject only to one that he has named, or by an announced return.
-  claim match result.bridge {
-    :carry_on => result.tale == result.from
-    :slide => was_named(old self, result.tale) and (old @channels)[result.tale].told == 0
-    :go_back | :burst => is_backed_up(old self, result.tale)
-    :recap => result.tale == result.from or was_named(old self, result.tale)
-  }
-
-  // A finished tale gets a recap, and any other gets the very next passage.
-  claim (result.bridge is :recap) == is_drained(old self, result.tale)
-  claim if result.bridge is :recap {
-    result.passage is none
-  } else {
-    result.passage == (old @channels)[result.tale].told
-  }
-
-  // No tale loses its place, or moves on without being told.
+  claim @turns == old @turns + 1
   claim every each in 0..@channels.size {
-    @channels[each].told
-      == (old @channels)[each].told
-        + if each == result.tale and result.passage is not none { 1 } else { 0 }
+    @channels[each].last_turn
+      == if each == result.tale { @turns } else { (old @channels)[each].last_turn }
   }
 
-  // Nobody hears the same passage twice.
-  claim if result.passage is some(at) {
-    not (old @heard).has((result.tale, at)) and @heard == old @heard + [(result.tale, at)]
-  } else {
-    @heard == old @heard
-  }
-
-  // Whatever is cut off gains pressure, and a tale bursts out just when one is full.
-  claim every each in 0..@channels.size {
-    if is_backed_up(self, each) { @channels[each].pressure > (old @channels)[each].pressure }
-  }
-
+  // Which tale: a tale bursts out just when one is full, and it's the fullest.
+  claim if result.bridge is :burst { is_full(old self, result.tale) }
   claim every each in 0..@channels.size {
     if is_full(old self, each) {
       result.bridge is :burst
@@ -265,38 +239,9 @@ pub fn Talk.hear(edit self, move: Move) -> Turn {
     }
   }
 
-  claim if result.bridge is :burst { is_full(old self, result.tale) }
-
-  // A gauge rises by the number of times that its tale has been cut off, and by one more unless the
-  // player murmurs. It empties when he goes back to the tale.
-  claim every each in 0..@channels.size {
-    @channels[each].cuts
-      == (old @channels)[each].cuts
-        + if each == result.from and is_backed_up(self, each) { 1 } else { 0 }
-  }
-
-  claim every each in 0..@channels.size {
-    if is_backed_up(self, each) {
-      @channels[each].pressure
-        == (old @channels)[each].pressure
-          + @channels[each].cuts
-          + if move is :murmur { 0 } else { 1 }
-    }
-  }
-
-  claim @channels[result.tale].pressure == 0
-
-  // A flood begins with a burst, and lasts until its tale ends or is cut off.
-  claim @is_flooding
-    == (not is_drained(self, result.tale)
-      and (result.bridge is :burst or (old @is_flooding and result.tale == result.from)))
-
-  // Short of a burst or a flood, the player's word is obeyed.
-  claim if move is :subject(asked) and result.bridge is not :burst and not old @is_flooding {
-    if is_backed_up(old self, asked)
-        or (was_named(old self, asked) and is_clear(old self, asked) and asked != result.from) {
-      result.tale == asked
-    }
+  // Short of a burst, a word that steers him is obeyed.
+  claim if move is :subject(asked) and result.bridge is not :burst and steers(old self, move) {
+    result.tale == asked
   }
 
   // An interruption sends him back to the tale that was cut off last.
@@ -307,12 +252,6 @@ pub fn Talk.hear(edit self, move: Move) -> Turn {
           and (old @channels)[result.tale].last_turn >= (old @channels)[each].last_turn
       }
     }
-  }
-
-  claim @turns == old @turns + 1
-  claim every each in 0..@channels.size {
-    @channels[each].last_turn
-      == if each == result.tale { @turns } else { (old @channels)[each].last_turn }
   }
 
   // After a murmur or a word that doesn't work, he carries on until the tale ends. Then, or if he's
@@ -335,6 +274,60 @@ pub fn Talk.hear(edit self, move: Move) -> Turn {
       or move is :interruption
       or (move is :subject(asked) and asked == result.tale and not old @is_flooding)
   }
+
+  // He changes the subject only to one that he has named, or by an announced return.
+  claim match result.bridge {
+    :carry_on => result.tale == result.from
+    :slide => was_named(old self, result.tale) and (old @channels)[result.tale].told == 0
+    :go_back | :burst => is_backed_up(old self, result.tale)
+    :recap => result.tale == result.from or was_named(old self, result.tale)
+  }
+
+  // Which passage: a finished tale gets a recap, and any other gets the very next passage.
+  claim (result.bridge is :recap) == is_drained(old self, result.tale)
+  claim if result.bridge is :recap {
+    result.passage is none
+  } else {
+    result.passage == (old @channels)[result.tale].told
+  }
+
+  // No tale loses its place, or moves on without being told.
+  claim every each in 0..@channels.size {
+    @channels[each].told
+      == (old @channels)[each].told
+        + if each == result.tale and result.passage is not none { 1 } else { 0 }
+  }
+
+  // Nobody hears the same passage twice.
+  claim if result.passage is some(at) {
+    not (old @heard).has((result.tale, at)) and @heard == old @heard + [(result.tale, at)]
+  } else {
+    @heard == old @heard
+  }
+
+  // The pressure: a gauge rises by the number of times that its tale has been cut off, which is at
+  // least one, and by one more unless the player murmurs. It empties when he goes back to the tale.
+  claim every each in 0..@channels.size {
+    @channels[each].cuts
+      == (old @channels)[each].cuts
+        + if each == result.from and is_backed_up(self, each) { 1 } else { 0 }
+  }
+
+  claim every each in 0..@channels.size {
+    if is_backed_up(self, each) {
+      @channels[each].pressure
+        == (old @channels)[each].pressure
+          + @channels[each].cuts
+          + if move is :murmur { 0 } else { 1 }
+    }
+  }
+
+  claim @channels[result.tale].pressure == 0
+
+  // A flood begins with a burst, and lasts until its tale ends or is cut off.
+  claim @is_flooding
+    == (not is_drained(self, result.tale)
+      and (result.bridge is :burst or (old @is_flooding and result.tale == result.from)))
 
   tale = @choose(move)
   bridge = @bridge_to(tale)

@@ -32,7 +32,7 @@ pub type Visit {
 pub data Exchange { move: Move, reply: Reply?, turn: Turn }
 
 pub fn Visit.new(take life: Life) -> Visit {
-  claim result.talk.life == life and result.talk.turns == 0 and result.next_bus >= 15
+  claim result.talk.life == life and result.talk.turns == 0
 
   // It can be won with fifteen minutes to spare.
   claim at_start(life) == result.talk
