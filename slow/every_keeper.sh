@@ -9,7 +9,7 @@
 set -eu
 
 seed=0
-while [ "$seed" -lt 100000 ]; do  # This is `fresh_seeds` in src/main.stet.
+while [ "$seed" -lt 100000 ]; do  # This is `fresh_seeds` in src/seeds.stet.
   "$1" --seed "$seed" < /dev/null > /dev/null || { echo "keeper $seed doesn't start"; exit 1; }
   seed=$((seed + 1))
 done

@@ -1,25 +1,16 @@
 // dam-keeper [--seed N] [--minutes N] [--diary FILE]
 //
-// Reads the player's lines and prints the keeper's. Only this module and diary_file use ports.
+// Reads the player's lines and prints the keeper's. The only other modules that use ports are
+// diary_file, and seeds for its random numbers.
 import cli
 import io
 import unix { Terminal }
 import ./diary { Diary }
 import ./diary_file { DiaryFile }
-import ./guide
 import ./input
-import ./life
 import ./screen
-import ./talk { Talk }
+import ./seeds
 import ./visit { Minutes, TooSoon }
-
-// A fresh seed is below this, so that it's easy to type again.
-const fresh_seeds = 100_000
-
-// For an early bus, this many fresh keepers are tried, and then the quickest of them all, who can
-// be won in 30 minutes.
-const keepers_tried = 1000
-const quickest_keeper = 22717
 
 // Steer a lonely dam keeper's monologue with an occasional word.
 data Options {
@@ -42,7 +33,7 @@ fn play(options: Options) {
   var diary = if file?.diary(options.seed, options.first_bus) is some(kept) {
     come_back(edit file, kept)
   } else {
-    arrive(edit file, options.seed else fresh_seed(options.first_bus), options.first_bus)
+    arrive(edit file, options.seed else seeds.fresh(options.first_bus), options.first_bus)
   }
 
   if diary.visit.is_over() { return }
@@ -65,17 +56,6 @@ fn play(options: Options) {
   }
 
   io.write_stdout("\n{if file is none { screen.walking_out() } else { screen.stepping_out() }}")
-}
-
-// Picks a keeper who can be won before the player's bus, if there is one.
-fn fresh_seed(first_bus: Minutes?) -> Int {
-  limit = first_bus else return Random.below(fresh_seeds)
-  for _ in 0..keepers_tried {
-    seed = Random.below(fresh_seeds)
-    if guide.winning_moves(Talk.new(life.generate(seed))).size <= limit { return seed }
-  }
-
-  quickest_keeper
 }
 
 fn arrive(edit file: DiaryFile?, seed: Int, first_bus: Minutes?) -> Diary {
