@@ -36,7 +36,9 @@ fn play(options: Options) {
     arrive(edit file, options.seed else seeds.fresh(options.first_bus), options.first_bus)
   }
 
+  // A diary that was already won has had its last screen, and no moves are read.
   if diary.visit.is_over() { return }
+
   var reader = io.stdin()
   while reader.read_line() is some(line) {
     invariant diary.visit.talk.turns > 0
@@ -48,14 +50,14 @@ fn play(options: Options) {
       :say(move, word) => {
         echo = if Terminal.is_terminal(:input) { "" } else { screen.echo(word) }
         said = diary.play(move)
-        turn = screen.exchange(diary.visit, said, word, has_diary: file is not none)
+        turn = screen.exchange(diary.visit, said, word)
         save_and_print(edit file, diary, "{echo}\n{turn}")
-        if diary.visit.is_over() { return }
+        if diary.visit.is_over() { break }
       }
     }
   }
 
-  io.write_stdout("\n{if file is none { screen.walking_out() } else { screen.stepping_out() }}")
+  io.write_stdout(screen.ending(diary.visit, has_diary: file is not none))
 }
 
 fn arrive(edit file: DiaryFile?, seed: Int, first_bus: Minutes?) -> Diary {

@@ -65,19 +65,18 @@ fn reminder(visit: Visit) -> Text {
 pub fn already_won(visit: Visit, seed: Int) -> Text { "{title(seed)}{form(visit)}\nTHE END\n" }
 
 // Any reply to the word that he caught, and then his turn.
-pub fn exchange(visit: Visit, said: Exchange, word: Str, has_diary: Bool = false) -> Text {
-  reply = said.reply else return turn(visit, said, has_diary)
-  paragraph(voice.retort(visit.talk, reply, word)) + turn(visit, said, has_diary)
+pub fn exchange(visit: Visit, said: Exchange, word: Str) -> Text {
+  reply = said.reply else return turn(visit, said)
+  paragraph(voice.retort(visit.talk, reply, word)) + turn(visit, said)
 }
 
-pub fn turn(visit: Visit, said: Exchange, has_diary: Bool = false) -> Text {
+// Once the visit is over, `ending` takes the place of the status.
+pub fn turn(visit: Visit, said: Exchange) -> Text {
   var text = ""
   if said.turn.bridge is :burst { text += paragraph("({voice.vary(visit.talk, omens)})") }
   for speech in voice.speak(visit.talk, said.move, said.turn) { text += paragraph(speech) }
   if said.turn.passage is not none { text += progress(visit, said.turn.tale) }
-  if visit.is_won() { return text + victory(visit) }
-  if visit.is_over() { return text + missed_bus(visit, has_diary) }
-  text + status_lines(visit)
+  if visit.is_over() { text } else { text + status_lines(visit) }
 }
 
 fn status_lines(visit: Visit) -> Text {
@@ -93,6 +92,23 @@ fn progress(visit: Visit, tale: Int) -> Text {
   if waiting.is_empty() { return "" }
   subjects = voice.listed(waiting.map(question => tales[question].subject()))
   paragraph("(That's {tales[tale].subject()} drained. Try him on {subjects} again.)")
+}
+
+// How a run ends, whether the visit is over or the player has left. With a diary, only a win is
+// final.
+pub fn ending(visit: Visit, has_diary: Bool) -> Text {
+  if visit.is_won() { return victory(visit) + "THE END\n" }
+  if visit.is_over() {
+    return missed_bus(visit) + if has_diary { "TO BE CONTINUED\n" } else { "THE END\n" }
+  }
+
+  leaving = if has_diary {
+    "You step out for some air. He holds his breath."
+  } else {
+    "You back away down the path. At the second bend you can still hear him."
+  }
+
+  "\n{paragraph(leaving)}"
 }
 
 fn victory(visit: Visit) -> Text {
@@ -111,11 +127,12 @@ fn victory(visit: Visit) -> Text {
     + paragraph("You catch the bus {margin}.")
     + time_taken(visit.winters)
     + postscript(visit.talk)
-    + "THE END\n"
 }
 
 fn time_taken(winters: Int) -> Text {
   if winters == 0 { return "" }
+
+  // `with_noun` would write "1,002 winters", and this count has no comma.
   paragraph("It has only taken you {winters} {if winters == 1 { "winter" } else { "winters" }}.")
 }
 
@@ -134,14 +151,13 @@ fn postscript(talk: Talk) -> Text {
   text
 }
 
-fn missed_bus(visit: Visit, has_diary: Bool) -> Text {
+fn missed_bus(visit: Visit) -> Text {
   paragraph("Far below, the last bus changes gear and goes away down the valley.")
     + paragraph(
       "\"Was that yours?\" says Mr {visit.talk.life.keeper}. \"Never mind, there's another in the "
         + "spring. I've aired the bed. Now we can have a proper talk.\""
     )
     + "{form(visit)}\n"
-    + if has_diary { "TO BE CONTINUED\n" } else { "THE END\n" }
 }
 
 pub fn notes(visit: Visit) -> Text {
@@ -176,12 +192,6 @@ fn needs(visit: Visit) -> Text {
 
   needed.join(", ")
 }
-
-pub fn walking_out() -> Text {
-  paragraph("You back away down the path. At the second bend you can still hear him.")
-}
-
-pub fn stepping_out() -> Text { paragraph("You step out for some air. He holds his breath.") }
 
 // Stands in for the player's typing, in a transcript.
 pub fn echo(word: Str) -> Text { "> {unicode.lower(word)}\n" }

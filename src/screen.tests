@@ -3,9 +3,10 @@ import ./helpers { Play, drawn_move, goose, line_for, mabel, quarry, to_the_brin
 import ./life
 import ./talk { Move }
 
-// What's printed once the player has made this move.
+// What's printed once the player has made this move, with the ending if it was the last.
 pub fn printed_for(state: Visit, said: Exchange, has_diary: Bool = false) -> Text {
-  exchange(state, said, line_for(said.move, state.talk.life), has_diary)
+  text = exchange(state, said, line_for(said.move, state.talk.life))
+  if state.is_over() { text + ending(state, has_diary) } else { text }
 }
 
 // The visit, and what's printed for the last of these moves. He has told one passage of the goose

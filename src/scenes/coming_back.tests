@@ -9,6 +9,9 @@ import /src/visit { Visit }
 
 with scenarios
 
+const walking_out: Text =
+  "\nYou back away down the path. At the second bend you can still hear him.\n\n"
+
 const stepping_out: Text = "\nYou step out for some air. He holds his breath.\n\n"
 
 test "a player who steps out comes back to the same place" {
@@ -36,7 +39,7 @@ test "a player who steps out comes back to the same place" {
     """
   with_game(() => {
     plain = run_game("--seed 7", ["padlock", "cuthbert", "pruitt", "mm", "wait", "help"]).stdout
-    (before, after) = plain.trim_suffix("\n{screen.walking_out()}").cut_text("> mm")
+    (before, after) = plain.trim_suffix(walking_out).cut_text("> mm")
     expect with_diary("--seed 7", ["padlock", "cuthbert", "pruitt", "quit"])
       == before + stepping_out
     expect with_diary("--seed 7") == reminder + stepping_out
