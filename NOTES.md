@@ -57,8 +57,6 @@ None.
   interrupts him.
 - `quit` ends the visit only if it's the one word on its line. "Quit rambling!" is an interruption.
   The end of the input is the same as `quit`.
-- If the input isn't a terminal, each move is printed as he understood it, so that the output reads
-  as a transcript.
 
 **The bus and the endings**
 - The usual bus leaves 15 minutes after a player who knew the whole life would finish, going to the

@@ -1,25 +1,94 @@
 # The Dam Keeper Talks
 
-A lonely dam keeper has had no visitor for months, and you need three facts from him before the
-last bus goes. He pours out anecdotes from a generated life, and all you can do is slip in a word.
-Every story that you cut off builds up pressure, and bursts out later.
+This is a game for the terminal, for people who enjoy a comic monologue. A lonely dam keeper has had
+no visitor for months, and you need three facts from him before the last bus goes. He pours out
+anecdotes from a generated life, and all you can do is slip in a word. Every story that you cut off
+builds up pressure, and bursts out later.
 
-    stet build                  # writes tmp/main
-    tmp/main                    # a new keeper
-    tmp/main --seed 7           # the same keeper each time
-    tmp/main --minutes 120      # say when the bus goes
-    tmp/main --diary dam.diary  # a visit that you can put down
+To play, build the game and run it:
+
+    stet build
+    tmp/main
+
+Each run picks a keeper, and shows his number. With `--seed 7` you visit keeper 7, who always has
+the same life.
+
+## An example
+Keeper 7 has to be asked about the DIPSTICK, the CRANK and the PADLOCK. This command types three
+moves for you, and `tail` leaves out the greeting and the help. When the input isn't a terminal,
+each move is printed after a `>`, as he understood it.
+
+```console
+$ printf '%s\n' padlock pruitt wait | tmp/main --seed 7 | tail -n +24
+My grandfather was foreman at the CREAMERY when they made the Great Cheese,
+for the Coronation. Four hundred tons. PRUITT still has the drawings. It was
+worked out to the ounce, and the one thing they hadn't allowed for was—
+
+  | Bus in 61 min. He's on: CREAMERY, 1 of 4 told
+  | Need: DIPSTICK, CRANK, PADLOCK
+  | Words: PRUITT
+> padlock
+
+The PADLOCK? All in good time. It means nothing without the whole story of
+CUTHBERT.
+
+—the hill. It went at ten past six in the morning. It didn't go fast, that
+was the horror of it. You could walk alongside. It went through the STATION
+at about the pace of a hearse, and he ran on ahead and tried to chock it
+with—
+
+  | Bus in 60 min. He's on: CREAMERY, 2 of 4 told
+  | Need: DIPSTICK, CRANK, PADLOCK (after CUTHBERT)
+  | Words: STATION, PRUITT
+> pruitt
+
+PRUITT? Well, I wasn't going to, but since you press me.
+
+PRUITT was the last inspector the Board sent before you. Lovely man. Came
+for ten minutes, with a form very like that one, and I was just walking him
+back as far as the CHAPEL when he happened to ask—
+
+  | Bus in 59 min. He's on: PRUITT, 1 of 4 told
+  | Need: DIPSTICK, CRANK, PADLOCK (after CUTHBERT)
+  | Cut off: [##..........] CREAMERY
+  | Words: CREAMERY, CHAPEL
+> wait
+
+All right, all right, there's no need to shout. Back to the CREAMERY. I'd
+got as far as "...ahead and tried to chock it with"
+
+—the PADLOCK, which has never been the same shape. And on it went, men
+taking their caps off, and into the river, and it lodged at the narrows. And
+the water began backing up behind it. And a passing engineer said—
+
+  | Bus in 58 min. He's on: CREAMERY, 3 of 4 told
+  | Need: DIPSTICK, CRANK, PADLOCK (after CUTHBERT)
+  | Cut off: [##..........] PRUITT
+  | Words: STATION, PRUITT
+
+You back away down the path. At the second bend you can still hear him.
+```
+
+Asking for the padlock doesn't get you its story, but you learn that Cuthbert's has to be heard
+first. `pruitt` works, because it's listed under `Words`, and it cuts off the creamery. `wait` then
+sends him back to the very word where he stopped, and now it's Pruitt's gauge that's filling.
 
 ## How to play
 He draws breath in the middle of a sentence, and you type a line. Each turn takes a minute.
 
-| Type | And he |
-|-|-|
-| a word listed under `Words` | drops his story and turns to that one |
-| any other subject that's in CAPITALS | carries on, but lets slip which story leads there, or which has to be drained first |
-| `mm`, or just Enter | carries on |
-| `wait`, or `!` | goes back to the last story that was cut off, or if there's none, turns to a listed word. With neither, he says that he'll press on |
-| `notes`, `help` or `quit` | doesn't notice, and no time passes |
+- If you type a word that's listed under `Words`, he drops his story and turns to that one.
+- If you type any other subject that's in CAPITALS, he carries on. But he lets slip which story
+  leads there, or which one has to be drained first, by hearing it to the end.
+- If you type `mm`, or just press Enter, he carries on.
+- If you type `wait` or `!`, he goes back to the last story that was cut off. If there's none, he
+  turns to a listed word, and with neither, he says that he'll press on.
+- `notes` shows what you've learned, `help` shows the moves, and `quit` leaves. He doesn't notice
+  these, and no time passes.
+
+Start by asking for one of the things under `Need`. Hear out the stories that stand in its way, cut
+through the others, and watch the gauges beside `Cut off`. When one is full, that story bursts out
+whatever you say. He's then in flood, and only `wait` will stop him. Each fact comes at the end of
+its own story, and goes on your form. You win if you have all three before the bus goes.
 
 You can type a whole sentence. It's an interruption if `wait` or `stop` is any whole word of it, in
 capitals or not, so `Oh, wait!` counts and `still waiting` doesn't. He can't know what a sentence
@@ -27,13 +96,20 @@ means, so `don't stop` interrupts him too. Other protests, such as `no` and `sor
 the first word. A subject anywhere in the line comes before all of these, and `notes`, `form` or
 `help` as the first word comes next.
 
-Start by asking for one of the things under `Need`. Hear out the stories that stand in its way, cut
-through the others, and watch the gauges. When one is full, that story bursts out whatever you say,
-and then only `wait` will stop it.
+## Keeping a diary
+To be able to put a visit down, give it a diary:
+
+    tmp/main --diary dam.diary
+
+Each turn is then saved before it's printed. Quit when you like, and run the same command to go on
+from the same word. If you miss the bus, the next run begins the spring. Every story that's cut off
+has filled up over the winter, there's a new bus, and all else is as you left it. Once you've won, a
+run just shows the form.
 
 ## Choosing the bus
 With `--minutes N`, the first bus leaves N minutes after you arrive, and his opening takes the first
-of them. N is a whole number from 1 to 999. It doesn't change what he says, or a spring's bus.
+of them. N is a whole number from 1 to 999. It doesn't change what he says, or a spring's bus. A
+diary keeps the bus, so you needn't give `--minutes` again.
 
 Every visit can be won, so the game takes a second or two to look for a way to catch an early bus.
 If it finds none, it exits with 2 and tells you the least N that it will accept. That's typically
@@ -41,36 +117,32 @@ about 45, and it's 44 for keeper 7. The search often misses the quickest way by 
 sometimes by more. Without `--seed`, the game picks a keeper who can be won in the time, so any N
 from 30 will do, though the tightest races are nearly always with the same keeper.
 
-## Keeping a diary
-With `--diary FILE`, each turn is saved before it's printed. Quit when you like, and run the same
-command to go on from the same word. If you miss the bus, the next run begins the spring. Every
-story that's cut off has filled up over the winter, there's a new bus, and all else is as you left
-it. Once you've won, a run just shows the form. The diary keeps the bus, so you needn't give
-`--minutes` again.
+## The limits of a diary
+A diary's file holds the keeper's number, a fingerprint of his life, any `--minutes` and your moves,
+and none of his words. Each run checks that bus and plays those moves again, which takes about a
+second for 10,000 winters.
 
 Coming back shows the whole of the latest passage of the story that he's on, in case a kill or a
 full disk kept it from you. His reply or recap in such a turn isn't shown again, and nor is a
 winning turn that went unprinted, though its answer is on the form.
 
-FILE holds the keeper's number, a fingerprint of his life, any `--minutes` and your moves, and none
-of his words. Each run checks that bus and plays those moves again, which takes about a second for
-10,000 winters.
+The game exits with 1 and leaves the file alone if it isn't a whole diary, was saved with a
+different life, is another keeper's than `--seed` names, wasn't begun with the `--minutes` that you
+give, can't be written, or has been changed by another run in the meantime.
 
-If the tales now give that keeper a different life, even by one word, the diary is refused, won or
-not. Put the tales back and it opens again. There are two limits:
+A life is made from the game's stock of tales. If an edit to those gives the keeper a different
+life, even by one word, his diary is refused, won or not. Put the tales back and it opens again.
+That check has two limits:
 - A diary from before there were fingerprints opens unchecked. It's covered from its next save,
   which is its next move or winter, so one that's already won never is.
 - A change to the rules goes unnoticed. That, or a change to the search for a quick win, can alter
   the visit in a diary, or get it refused as one that can't be read.
 
-The game exits with 1 and leaves FILE alone if it isn't a whole diary, was saved with a different
-life, is another keeper's than `--seed` names, wasn't begun with the `--minutes` that you give,
-can't be written, or has been changed by another run in the meantime.
-
 ## What's proved
-These hold for every life and every move. They're about what he decides, and stop short of the words
-that are printed. None of them rules out a panic. It's only tested that your options and moves reach
-the proved code as you typed them, and that a diary's text gets into FILE and back out.
+`stet prove` shows that the rules below hold for every life and every move. They're about what he
+decides, and stop short of the words that are printed. None of them rules out a panic, which is the
+game stopping on a bug. It's only tested that your options and moves reach the proved code as you
+typed them, and that a diary's text gets into its file and back out.
 
 **Which passage he tells next** (src/talk.stet)
 - He changes the subject only to something that he has named in the story he's leaving, or as a
@@ -135,9 +207,9 @@ the proved code as you typed them, and that a diary's text gets into FILE and ba
   with the same fingerprint. It's refused for its tales only if the fingerprints differ. That
   different lives have different fingerprints, which are SHA-256 hashes, is only tested.
 - A diary is only taken up with `--minutes` if it was begun with the same N.
-- However FILE has been edited, a visit that's taken up from it was played by the rules: his opening
-  first, no move after the bus or a win, and a winter only after a missed bus. That any other file
-  is refused and left alone is only tested.
+- However a diary has been edited, a visit that's taken up from it was played by the rules. His
+  opening comes first, no move comes after the bus or a win, and a winter comes only after a missed
+  bus. That any other file is refused and left alone is only tested.
 - Coming back writes nothing unless a winter passes. Without `--diary`, no file is opened or
   written.
 
@@ -150,32 +222,47 @@ A bus that you chose is checked again each time that its diary is read. If no wi
 time, the diary is refused.
 
 ## What's only tested
-- That a life has three facts, each with stories in its way, and that every subject can be reached.
-  `slow/every_keeper.sh`, which the gate doesn't run, also starts all 100,000 keepers that the game
-  can pick for itself.
-- That the printed words match his decisions: a passage really names its subjects, a return is
-  announced with the words where he stopped, a recap says that it's one, and "I'll press on" comes
-  first in its turn. Whole printed visits are checked, both won and lost, with their endings.
-- That the letter after a win has the rest of each half-told story, from the very word, and nothing
-  else.
-- That nothing printed gives an answer away early, and the gauges and listed words are true.
-- That his hints are true as he words them, `wait` always has somewhere to send him in a flood,
-  murmuring gets every story told in the end, and a full story soon gets its turn among other full
-  ones.
-- That the search finds quicker wins than the usual bus is timed by, that its refusal offers the
-  least N that's accepted, and that a keeper is picked to suit N.
-- That a bad `--minutes` is refused before any diary is made or changed, and that N changes no
-  printed word but the times.
-- That a newcomer who follows his hints usually wins, and a player who never steers seldom does.
-- That every turn and winter is in FILE before it's printed, and that a kill, a power cut, a failing
-  disk or a second run loses no printed turn and never damages FILE.
-- That a file that's cut short, or isn't a diary, is refused and left alone, and that FILE holds
-  none of his words.
-- That a diary is refused and left alone once the tales change its keeper's life, and still opens if
-  they change only other keepers'. test/changed_tales.sh builds the game with other tales to try it.
-- What's printed when you step out, come back, begin a spring or have already won. That includes
-  that coming back shows his latest passage, and none that he hasn't reached.
-- Reading what you type, which includes that a sentence that interrupts does just what `wait` does.
-- That the help warns of every way that a story gets cut off, and the layout.
+`stet test --scripts` tries the rules below on chosen and generated visits, so they aren't known to
+hold for every one.
 
-The anecdotes are plain text in src/tales/, and src/stock.stet says how to write one.
+**His life and his words**
+- A life has three facts, each with stories in its way, and every subject can be reached.
+  `slow/every_keeper.sh`, which is run by hand, also starts all 100,000 keepers that the game can
+  pick for itself.
+- The printed words match his decisions. A passage really names its subjects, a return is announced
+  with the words where he stopped, a recap says that it's one, and "I'll press on" comes first in
+  its turn. Whole printed visits are checked, both won and lost, with their endings.
+- The letter that he sends after a win has the rest of each half-told story, from the very word, and
+  nothing else.
+- Nothing that's printed gives an answer away early, and the gauges and listed words are true.
+- His hints are true as he words them.
+
+**Playing**
+- What you type is read as described above, and a sentence that interrupts does just what `wait`
+  does.
+- `wait` always has somewhere to send him in a flood, murmuring gets every story told in the end,
+  and a full story soon gets its turn among other full ones.
+- A newcomer who follows his hints usually wins, and a player who never steers seldom does.
+- The help warns of every way that a story gets cut off, and the screen is laid out as in the
+  example, which test/readme.sh runs.
+
+**A bus that you choose**
+- The search finds quicker wins than the usual bus is timed by, its refusal offers the least N
+  that's accepted, and a keeper is picked to suit N.
+- A bad `--minutes` is refused before any diary is made or changed, and N changes no printed word
+  but the times.
+
+**The diary**
+- Every turn and winter is in the file before it's printed. A kill, a power cut, a failing disk or a
+  second run loses no printed turn, and never damages the file.
+- A file that's cut short, or isn't a diary, is refused and left alone, and a diary holds none of
+  his words.
+- A diary is refused and left alone once the tales change its keeper's life, and still opens if they
+  change only other keepers'. test/changed_tales.sh builds the game with other tales to try it.
+- The right words are printed when you step out, come back, begin a spring or have already won.
+  Coming back shows his latest passage, and none that he hasn't reached.
+
+## Changing the game
+The anecdotes are plain text in src/tales/, and src/stock.stet says how to write one. Each module's
+tests are beside it, and those that run the whole game are in src/main.tests and src/scenes/.
+NOTES.md has the rules that must always hold, and the finer ones that aren't given here.
