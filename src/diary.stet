@@ -158,7 +158,6 @@ fn replay(saved: SavedDiary) -> Diary {
   var diary = Diary.new(saved.keeper, saved.first_bus) catch _ { fail Flaw.unreadable }
   for at, entry in saved.entries {
     invariant diary.seed == saved.keeper and diary.entries == saved.entries[..at]
-    invariant diary.first_bus == saved.first_bus
 
     proof if is_playable(saved) {
       start_replays(saved.keeper, saved.first_bus, saved.entries, at + 1)

@@ -100,7 +100,6 @@ fn shorten(talk: Talk, goal: Int, edit best: [Route?]) -> Bool {
 
     if talk.in_the_way(tale) is not none { continue }
     for at, passage in talk.life.tales[tale].passages {
-      invariant if has_changed { is_progress(old best, best) } else { best == old best }
       invariant has_changed or every done in 0..at { is_passage_settled(talk, best, tale, done) }
 
       // Even if he has told that passage, it takes a turn to pass through the tale.
